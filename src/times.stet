@@ -1,0 +1,83 @@
+// Times, spans of time, and sets of times. The search works on whole spans, so it never has to try
+// start times one by one.
+
+// Seconds since the start of 1970, in UTC.
+pub type Time = Int
+
+// A length of time.
+pub type Seconds = Int where it > 0
+
+// All the times from `from` to `to`, including both.
+pub data Span { from: Time, to: Time } where from <= to
+
+pub spec fn covers(spans: [Span], time: Int) -> Bool {
+  any span in spans { span.from <= time <= span.to }
+}
+
+// The spans are in order, and no two share even an instant.
+pub spec fn are_apart(spans: [Span]) -> Bool {
+  every i in 0..spans.size {
+    every j in i + 1..spans.size { spans[i].to < spans[j].from }
+  }
+}
+
+pub type TimeSet { pub readonly spans: List<Span> }
+  claim are_apart(@spans)
+
+// Joins the spans that overlap or touch. Spans that are a second apart stay apart, since the times
+// between them are in neither.
+pub fn TimeSet.of(spans: [Span]) -> TimeSet {
+  claim every time: Time { covers(result.spans, time) == covers(spans, time) }
+
+  sorted = spans.sorted_by(span => span.from)
+  var joined = List<Span>()
+  for at, span in sorted {
+    invariant are_apart(joined)
+    invariant every done in joined {
+      every i in at..sorted.size { done.from <= sorted[i].from }
+    }
+
+    invariant every time: Time { covers(joined, time) == covers(sorted[..at], time) }
+
+    if joined.last() is some(last) and span.from <= last.to {
+      joined[joined.size - 1] = Span { from: last.from, to: max(last.to, span.to) }
+    } else {
+      joined.push(span)
+    }
+  }
+
+  TimeSet { spans: joined }
+}
+
+// Returns the position of the first span that hasn't ended before `time`.
+fn TimeSet.first_reaching(self, time: Time) -> Size {
+  claim result <= @spans.size
+  claim every i in 0..@spans.size { (i < result) == (@spans[i].to < time) }
+
+  @spans.partition_point(span => span.to < time)
+}
+
+// Returns the earliest time in the set that isn't before `time`.
+pub fn TimeSet.next_from(self, time: Time) -> Time? {
+  claim if result is some(next) { next >= time and covers(@spans, next) }
+  claim every other: Time {
+    if other >= time and covers(@spans, other) { result is some(next) and next <= other }
+  }
+
+  span = try @spans.get(@first_reaching(time))
+  max(span.from, time)
+}
+
+// Returns the parts of the set that lie inside `bounds`.
+pub fn TimeSet.inside(self, bounds: Span) -> List<Span> {
+  claim every part in result { bounds.from <= part.from and part.to <= bounds.to }
+  claim every time: Time {
+    covers(result, time) == (covers(@spans, time) and bounds.from <= time <= bounds.to)
+  }
+
+  first = @first_reaching(bounds.from)
+  end = @spans.partition_point(span => span.from <= bounds.to)
+  @spans[first..end].map(span => {
+    Span { from: max(span.from, bounds.from), to: min(span.to, bounds.to) }
+  })
+}
