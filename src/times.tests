@@ -1,4 +1,4 @@
-fn spans(ends: [(Time, Time)]) -> List<Span> { ends.map(((from, to)) => Span { from, to }) }
+import ./helpers { spans }
 
 test "spans that overlap or touch are joined, in any order" {
   expect TimeSet.of(spans([(5, 9), (0, 5), (6, 7), (20, 20)])).spans == spans([(0, 9), (20, 20)])

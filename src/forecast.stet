@@ -1,0 +1,100 @@
+// The wind forecast, and the rule for which parts of it are safe.
+import ./times { Seconds, Span, Time }
+
+// Speeds are exact, so that a reading that equals a limit is always within it.
+pub type Speed = Decimal(3)
+
+// `wind` is none if the reading is missing.
+pub data Sample { time: Time, wind: Speed? }
+
+pub spec fn is_rising(samples: [Sample]) -> Bool {
+  every i in 0..samples.size {
+    every j in i + 1..samples.size { samples[i].time < samples[j].time }
+  }
+}
+
+// Stretch number i is the time between samples i and i + 1.
+pub type Forecast { pub readonly samples: List<Sample>, pub readonly max_gap: Seconds }
+  claim is_rising(@samples)
+
+pub data OutOfOrder {}
+
+pub fn Forecast.new(max_gap: Seconds) -> Forecast { Forecast { samples: [], max_gap } }
+
+pub fn Forecast.add(edit self, sample: Sample) {
+  if @samples.last() is some(last) and sample.time <= last.time { fail OutOfOrder {} }
+  @samples.push(sample)
+}
+
+// Whether the time from `from` to `to` includes any of a stretch, however little. Ending or
+// beginning exactly on a sample doesn't touch the stretch on its other side.
+pub spec fn Forecast.touches(self, stretch: Int, from: Int, to: Int) -> Bool {
+  0 <= stretch < @samples.size - 1
+    and @samples[stretch].time < to
+    and from < @samples[stretch + 1].time
+}
+
+pub spec fn Forecast.is_usable(self, stretch: Int, limit: Speed) -> Bool {
+  0 <= stretch < @samples.size - 1
+    and @samples[stretch].wind is some(before)
+    and before <= limit
+    and @samples[stretch + 1].wind is some(after)
+    and after <= limit
+    and @samples[stretch + 1].time - @samples[stretch].time <= @max_gap
+}
+
+// The spec's rule: the time is inside the forecast, and every stretch that it touches is usable.
+pub spec fn Forecast.is_safe(self, from: Int, to: Int, limit: Speed) -> Bool {
+  @samples.size > 0
+    and @samples[0].time <= from < to <= @samples[@samples.size - 1].time
+    and every stretch in 0..@samples.size - 1 {
+      if @touches(stretch, from, to) { @is_usable(stretch, limit) }
+    }
+}
+
+// Why a stretch can't be used.
+pub type Hazard = long_gap | missing_reading | high_wind(Speed)
+
+pub fn Forecast.hazard(self, stretch: Size, limit: Speed) -> Hazard? {
+  require stretch < @samples.size - 1
+  claim (result is none) == @is_usable(stretch, limit)
+
+  before = @samples[stretch]
+  after = @samples[stretch + 1]
+  if after.time - before.time > @max_gap { return :long_gap }
+  (some(first), some(second)) = (before.wind, after.wind) else return :missing_reading
+  wind = max(first, second)
+  if wind > limit { :high_wind(wind) } else { none }
+}
+
+// Returns the unbroken runs of usable stretches.
+pub fn Forecast.windows(self, limit: Speed) -> List<Span> {
+  // Some time is safe exactly when it lies inside one window.
+  claim every from: Time, to: Time {
+    if from < to {
+      @is_safe(from, to, limit) == any window in result { window.from <= from and to <= window.to }
+    }
+  }
+
+  var windows = List<Span>(), first = 0
+  for last in 0..@samples.size {
+    invariant 0 <= first <= last
+    invariant first == 0 or not @is_usable(first - 1, limit)
+    invariant every stretch in first..last { @is_usable(stretch, limit) }
+    invariant every window in windows { @is_safe(window.from, window.to, limit) }
+    invariant every from: Time, to: Time {
+      if @is_safe(from, to, limit) and (first == @samples.size or from < @samples[first].time) {
+        any window in windows { window.from <= from and to <= window.to }
+      }
+    }
+
+    if last < @samples.size - 1 and @hazard(last, limit) is none { continue }
+    if first < last {
+      windows.push(Span { from: @samples[first].time, to: @samples[last].time })
+    }
+
+    first = last + 1
+  }
+
+  windows
+}

@@ -1,0 +1,31 @@
+import ./helpers { every_ten, spans }
+
+test "a stretch needs both of its samples within the limit" {
+  expect every_ten([5, 5, 9, 5, 5, 5]).windows(8) == spans([(0, 10), (30, 50)])
+  expect every_ten([9, 5, 9]).windows(8).is_empty()
+}
+
+test "a reading that equals the limit is within it" {
+  expect every_ten([8, 8, 8.001]).windows(8) == spans([(0, 10)])
+}
+
+test "a missing reading spoils the stretches on both sides" {
+  expect every_ten([5, 5, none, 5, 5]).windows(8) == spans([(0, 10), (30, 40)])
+}
+
+test "a gap is unsafe once it's longer than the maximum" {
+  var forecast = Forecast.new(10)
+  for time in [0, 10, 21, 25] { forecast.add(Sample { time, wind: 0 }) }
+  expect forecast.windows(8) == spans([(0, 10), (21, 25)])
+  expect forecast.hazard(1, 8) == :long_gap
+}
+
+test "fewer than two samples cover no time" {
+  expect every_ten([]).windows(8).is_empty()
+  expect every_ten([0]).windows(8).is_empty()
+}
+
+test "each sample has to come after the last" {
+  var forecast = every_ten([5, 5])
+  expect forecast.add(Sample { time: each(9, 10), wind: 5 }) fails OutOfOrder {}
+}

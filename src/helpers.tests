@@ -1,0 +1,15 @@
+// Short ways to write test data.
+import ./forecast { Forecast, Sample, Speed }
+import ./times { Span, Time }
+
+pub fn spans(ends: [(Time, Time)]) -> List<Span> { ends.map(((from, to)) => Span { from, to }) }
+
+// A forecast with a sample every 10 seconds from time 0.
+pub fn every_ten(winds: [Speed?]) -> Forecast {
+  var forecast = Forecast.new(10)
+  for at, wind in winds {
+    forecast.add(Sample { time: 10 * at, wind }) catch _ { panic("the times rise") }
+  }
+
+  forecast
+}
