@@ -1,6 +1,7 @@
 // Short ways to write test data.
 import ./forecast { Forecast, Sample, Speed }
-import ./times { Span, Time }
+import ./times { Seconds, Span, Time }
+import ./visit { Pause, Step }
 
 pub fn spans(ends: [(Time, Time)]) -> List<Span> { ends.map(((from, to)) => Span { from, to }) }
 
@@ -12,4 +13,8 @@ pub fn every_ten(winds: [Speed?]) -> Forecast {
   }
 
   forecast
+}
+
+pub fn step(duration: Seconds, limit: Speed, pause: Pause? = none) -> Step {
+  Step { name: "step", duration, limit, pause }
 }

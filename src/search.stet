@@ -1,0 +1,92 @@
+// Finds every workable start. The search goes backward from the last step: the times when a step
+// can begin give the times when the one before it may end, and so when that one can begin.
+import ./forecast { Forecast }
+import ./times { Span, Time, TimeSet, covers }
+import ./visit { Pause, Step, can_finish }
+
+// Returns the times from which the crew can wait for one of `next_starts` without leaving `window`.
+fn waits_inside(window: Span, pause: Pause, next_starts: TimeSet) -> List<Span> {
+  claim every end: Time {
+    covers(result, end) == any next: Time {
+      window.from <= end <= next <= window.to
+        and pause.can_last(next - end)
+        and covers(next_starts.spans, next)
+    }
+  }
+
+  nexts = next_starts.inside(window)
+  waits = nexts.map(next => {
+    earliest = if pause.longest is some(longest) { next.from - longest } else { window.from }
+    Span { from: max(window.from, earliest), to: next.to }
+  })
+
+  // The shortest wait is the one that shows that there is one.
+  prove every i in 0..nexts.size {
+    every end: Time {
+      if waits[i].from <= end <= waits[i].to { covers(nexts, max(end, nexts[i].from)) }
+    }
+  }
+
+  waits
+}
+
+// Returns the times when `step` may end, if the next step has to begin at one of `next_starts`.
+fn ends_before(forecast: Forecast, step: Step, next_starts: TimeSet) -> TimeSet {
+  claim every end: Time {
+    covers(result.spans, end) == any next: Time {
+      step.can_wait(forecast, end, next) and covers(next_starts.spans, next)
+    }
+  }
+
+  // Going straight on isn't a pause, so it needn't be within the pause's limit.
+  prove every end: Time { step.can_wait(forecast, end, end) }
+  pause = step.pause else return next_starts
+  waits = forecast.windows(pause.limit).flat_map(window => waits_inside(window, pause, next_starts))
+  TimeSet.of(next_starts.spans + waits)
+}
+
+// Returns the times when `step` can begin, if it has to end at one of `ends`.
+fn starts_ending_in(forecast: Forecast, step: Step, ends: TimeSet) -> TimeSet {
+  claim every start: Time {
+    covers(result.spans, start)
+      == (step.can_start(forecast, start) and covers(ends.spans, start + step.duration))
+  }
+
+  TimeSet.of(forecast.windows(step.limit).flat_map(window => {
+    if window.to - window.from < step.duration { return [] }
+    ends.inside(Span { from: window.from + step.duration, to: window.to }).map(end => {
+      Span { from: end.from - step.duration, to: end.to - step.duration }
+    })
+  }))
+}
+
+// For each step, returns the times when it can begin and all the later steps can follow it.
+pub fn starts_by_step(forecast: Forecast, steps: [Step]) -> List<TimeSet> {
+  claim result.size == steps.size
+  claim every at in 0..steps.size {
+    every start: Time {
+      covers(result[at].spans, start) == can_finish(forecast, steps, at, start)
+    }
+  }
+
+  var starts = List.filled(steps.size, TimeSet.of([]))
+  for at in reverse 0..steps.size {
+    invariant starts.size == steps.size
+    invariant every done in at..steps.size {
+      every start: Time {
+        covers(starts[done].spans, start) == can_finish(forecast, steps, done, start)
+      }
+    }
+
+    step = steps[at]
+    ends = if at == steps.size - 1 {
+      TimeSet.of(forecast.windows(step.limit))
+    } else {
+      ends_before(forecast, step, starts[at + 1])
+    }
+
+    starts[at] = starts_ending_in(forecast, step, ends)
+  }
+
+  starts
+}
