@@ -98,3 +98,44 @@ pub fn Forecast.windows(self, limit: Speed) -> List<Span> {
 
   windows
 }
+
+// Whether a sample is at either end of a stretch that the time from `from` to `to` touches.
+pub spec fn Forecast.bears_on(self, sample: Int, from: Int, to: Int) -> Bool {
+  @touches(sample - 1, from, to) or @touches(sample, from, to)
+}
+
+pub spec fn Forecast.is_peak(self, from: Int, to: Int, peak: Speed) -> Bool {
+  (any at, sample in @samples { @bears_on(at, from, to) and sample.wind == some(peak) })
+    and every at, sample in @samples {
+      if @bears_on(at, from, to) { sample.wind is some(wind) and wind <= peak }
+    }
+}
+
+// Returns the highest reading at either end of any stretch that a safe time touches.
+pub fn Forecast.peak(self, from: Time, to: Time, limit: Speed) -> Speed {
+  proved require @is_safe(from, to, limit)
+  claim @is_peak(from, to, result) and result <= limit
+
+  first = @samples.partition_point(sample => sample.time <= from) - 1
+  last = @samples.partition_point(sample => sample.time < to)
+  prove every at in 0..@samples.size { @bears_on(at, from, to) == (first <= at <= last) }
+  highest = highest_wind(@samples[first..last + 1])
+  highest else panic("a safe time has readings")
+}
+
+fn highest_wind(samples: [Sample]) -> Speed? {
+  claim if result is not none {
+    any sample in samples { sample.wind == result }
+  }
+
+  claim every sample in samples {
+    if sample.wind is some(wind) { result is some(highest) and wind <= highest }
+  }
+
+  var highest: Speed? = none
+  for sample in samples {
+    if sample.wind is some(wind) { highest = max(wind, highest else wind) }
+  }
+
+  highest
+}

@@ -29,3 +29,11 @@ test "each sample has to come after the last" {
   var forecast = every_ten([5, 5])
   expect forecast.add(Sample { time: each(9, 10), wind: 5 }) fails OutOfOrder {}
 }
+
+test "the peak counts both ends of each stretch that's touched, and no others" {
+  forecast = every_ten([8, 3, 4, 2, 7])
+  expect forecast.peak(10, 30, 8) == 4
+  expect forecast.peak(22, 23, 8) == 4
+  expect forecast.peak(10, 31, 8) == 7
+  expect forecast.peak(9, 30, 8) == 8
+}

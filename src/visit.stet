@@ -9,6 +9,8 @@ pub data Pause { limit: Speed, longest: Seconds? = none }
 // With no `pause`, the next step has to begin as this one ends.
 pub data Step { name: Text, duration: Seconds, limit: Speed, pause: Pause? = none }
 
+pub type Visit = List<Step> where not it.is_empty()
+
 pub spec fn Pause.can_last(self, length: Int) -> Bool {
   if @longest is some(longest) { length <= longest } else { true }
 }

@@ -1,0 +1,157 @@
+// Turns the search's results into what the planner is shown: each range of starts, with a sample
+// timetable and its tightest margin.
+import ./forecast { Forecast, Speed }
+import ./search
+import ./times { Span, Time, TimeSet, covers }
+import ./visit { Step, Visit, can_finish }
+
+// A time of working or pausing, with the limit that applies and the highest reading that counts.
+pub data Period { from: Time, to: Time, limit: Speed, peak: Speed }
+
+// One step, and the pause that's taken after it.
+pub data Slot { work: Period, pause: Period? }
+
+// A range of workable starts. The timetable is for the first of them, and has a slot for each step.
+pub data Opening { starts: Span, timetable: List<Slot> }
+
+pub fn Slot.end(self) -> Time {
+  if @pause is some(pause) { pause.to } else { @work.to }
+}
+
+spec fn Slot.obeys(self, forecast: Forecast, step: Step) -> Bool {
+  @work.to == @work.from + step.duration
+    and @work.limit == step.limit
+    and forecast.is_safe(@work.from, @work.to, step.limit)
+    and if @pause is some(pause) {
+      step.pause is some(allowed)
+        and pause.from == @work.to
+        and pause.limit == allowed.limit
+        and allowed.can_last(pause.to - pause.from)
+        and forecast.is_safe(pause.from, pause.to, allowed.limit)
+    }
+}
+
+// Every step is done in turn, and the crew is never out between one slot and the next.
+pub spec fn is_timetable(forecast: Forecast, steps: [Step], slots: [Slot]) -> Bool {
+  slots.size == steps.size > 0
+    and (every at in 0..slots.size { slots[at].obeys(forecast, steps[at]) })
+    and (every at in 1..slots.size { slots[at].work.from == slots[at - 1].end() })
+    and slots[slots.size - 1].pause is none
+}
+
+spec fn Period.is_measured(self, forecast: Forecast) -> Bool {
+  forecast.is_peak(@from, @to, @peak) and @peak <= @limit
+}
+
+spec fn Slot.is_measured(self, forecast: Forecast) -> Bool {
+  @work.is_measured(forecast) and if @pause is some(pause) { pause.is_measured(forecast) }
+}
+
+fn measure(forecast: Forecast, from: Time, to: Time, limit: Speed) -> Period {
+  proved require forecast.is_safe(from, to, limit)
+
+  Period { from, to, limit, peak: forecast.peak(from, to, limit) }
+}
+
+spec fn are_starts(forecast: Forecast, steps: [Step], starts: [TimeSet]) -> Bool {
+  starts.size == steps.size and every at in 0..steps.size {
+    every start: Time {
+      covers(starts[at].spans, start) == can_finish(forecast, steps, at, start)
+    }
+  }
+}
+
+// Does step number `at` from `start`, and then pauses no longer than the later steps need.
+fn slot_from(forecast: Forecast, steps: [Step], starts: [TimeSet], at: Size, start: Time) -> Slot {
+  proved require are_starts(forecast, steps, starts) and can_finish(forecast, steps, at, start)
+  claim result.work.from == start
+  claim result.obeys(forecast, steps[at]) and result.is_measured(forecast)
+  claim if at == steps.size - 1 {
+    result.pause is none
+  } else {
+    can_finish(forecast, steps, at + 1, result.end())
+  }
+
+  step = steps[at]
+  work = measure(forecast, start, start + step.duration, step.limit)
+  if at == steps.size - 1 { return Slot { work, pause: none } }
+
+  next = starts[at + 1].next_from(work.to) else panic("the search found a next start")
+  prove step.can_wait(forecast, work.to, next)
+  if next == work.to { return Slot { work, pause: none } }
+
+  allowed = step.pause else panic("the search only waits where a pause is allowed")
+  Slot { work, pause: measure(forecast, work.to, next, allowed.limit) }
+}
+
+fn timetable_from(forecast: Forecast, visit: Visit, starts: [TimeSet], start: Time) -> List<Slot> {
+  proved require are_starts(forecast, visit, starts) and can_finish(forecast, visit, 0, start)
+  claim is_timetable(forecast, visit, result) and result[0].work.from == start
+  claim every slot in result { slot.is_measured(forecast) }
+
+  var slots = List<Slot>(), time = start
+  for at in 0..visit.size {
+    invariant slots.size == at
+    invariant every i in 0..at { slots[i].obeys(forecast, visit[i]) }
+    invariant every slot in slots { slot.is_measured(forecast) }
+    invariant every i in 1..at { slots[i].work.from == slots[i - 1].end() }
+    invariant if at == 0 {
+      time == start
+    } else {
+      slots[0].work.from == start and time == slots[at - 1].end()
+    }
+
+    invariant if at == visit.size {
+      slots[at - 1].pause is none
+    } else {
+      can_finish(forecast, visit, at, time)
+    }
+
+    slot = slot_from(forecast, visit, starts, at, time)
+    time = slot.end()
+    slots.push(slot)
+  }
+
+  slots
+}
+
+pub fn find_openings(forecast: Forecast, visit: Visit) -> List<Opening> {
+  // The ranges hold all the workable starts, and nothing else.
+  claim every start: Time {
+    (any opening in result { opening.starts.from <= start <= opening.starts.to })
+      == can_finish(forecast, visit, 0, start)
+  }
+
+  // Each sample timetable keeps to the rules, and has the true peak for each period.
+  claim every opening in result {
+    is_timetable(forecast, visit, opening.timetable)
+      and opening.timetable[0].work.from == opening.starts.from
+      and every slot in opening.timetable { slot.is_measured(forecast) }
+  }
+
+  starts = search.starts_by_step(forecast, visit)
+  starts[0].spans.map(span => {
+    Opening { starts: span, timetable: timetable_from(forecast, visit, starts, span.from) }
+  })
+}
+
+pub fn Period.margin(self) -> Speed { @limit - @peak }
+
+fn Slot.margin(self) -> Speed {
+  if @pause is some(pause) { min(@work.margin(), pause.margin()) } else { @work.margin() }
+}
+
+pub fn Opening.tightest_margin(self) -> Speed {
+  require not @timetable.is_empty()
+  claim every slot in @timetable {
+    slot.work.peak + result <= slot.work.limit
+      and if slot.pause is some(pause) { pause.peak + result <= pause.limit }
+  }
+
+  claim any slot in @timetable {
+    slot.work.peak + result == slot.work.limit
+      or (slot.pause is some(pause) and pause.peak + result == pause.limit)
+  }
+
+  @timetable.map(slot => slot.margin()).min() else panic("a timetable has a slot")
+}
