@@ -155,3 +155,64 @@ pub fn Opening.tightest_margin(self) -> Speed {
 
   @timetable.map(slot => slot.margin()).min() else panic("a timetable has a slot")
 }
+
+// The two harms, put without the terms that the search is proved against. The first is that the
+// planner isn't shown a start, though somebody could draw up a timetable for it.
+pub proof fn no_start_is_missed(forecast: Forecast, visit: Visit, slots: [Slot]) {
+  require is_timetable(forecast, visit, slots)
+  claim any opening in find_openings(forecast, visit) {
+    opening.starts.from <= slots[0].work.from <= opening.starts.to
+  }
+
+  can_finish_from_slot(forecast, visit, slots, 0)
+}
+
+proof fn can_finish_from_slot(forecast: Forecast, steps: [Step], slots: [Slot], at: Size) {
+  require is_timetable(forecast, steps, slots) and at < steps.size
+  claim can_finish(forecast, steps, at, slots[at].work.from)
+  decreases steps.size - at
+
+  if at < steps.size - 1 {
+    can_finish_from_slot(forecast, steps, slots, at + 1)
+    prove steps[at].can_wait(forecast, slots[at].work.to, slots[at + 1].work.from)
+  }
+}
+
+// The second is that the crew spends a second on the turbine without two readings around it that
+// are close together, and both within the limit for what the crew is doing.
+pub proof fn crew_is_never_exposed(forecast: Forecast, visit: Visit, slots: [Slot], second: Time) {
+  require is_timetable(forecast, visit, slots)
+  require slots[0].work.from <= second < slots[slots.size - 1].work.to
+  claim any at, slot in slots {
+    (slot.work.from <= second < slot.work.to and is_calm(forecast, second, visit[at].limit))
+      or (slot.work.to <= second < slot.end()
+        and visit[at].pause is some(pause)
+        and is_calm(forecast, second, pause.limit))
+  }
+
+  at = slots.find_where(slot => second < slot.end()) else return
+  prove slots[at].work.from <= second
+  if second < slots[at].work.to {
+    safe_time_is_calm(forecast, slots[at].work.from, slots[at].work.to, visit[at].limit, second)
+  } else if visit[at].pause is some(pause) {
+    safe_time_is_calm(forecast, slots[at].work.to, slots[at].end(), pause.limit, second)
+  }
+}
+
+spec fn is_calm(forecast: Forecast, second: Int, limit: Speed) -> Bool {
+  any at in 1..forecast.samples.size {
+    before = forecast.samples[at - 1]
+    after = forecast.samples[at]
+    before.time <= second < after.time <= before.time + forecast.max_gap
+      and (before.wind, after.wind) is (some(first), some(last))
+      and max(first, last) <= limit
+  }
+}
+
+proof fn safe_time_is_calm(forecast: Forecast, from: Time, to: Time, limit: Speed, second: Time) {
+  require forecast.is_safe(from, to, limit) and from <= second < to
+  claim is_calm(forecast, second, limit)
+
+  at = forecast.samples.find_where(sample => second < sample.time) else return
+  prove forecast.touches(at - 1, from, to)
+}

@@ -1,4 +1,5 @@
 import ./helpers { every_ten, step }
+import ./model
 import ./visit { Pause }
 
 test "each range has a timetable for its first start" {
@@ -30,4 +31,42 @@ test "no pause is taken after the last step" {
   [opening] = find_openings(every_ten([1, 1]), [step(10, 1, Pause { limit: 0 })])
     else panic("expected a range")
   expect opening.timetable[0].pause is none
+}
+
+test "the ranges match a model that tries every half second" (seed: u64) {
+  for case in model.cases(seed) {
+    openings = find_openings(case.forecast, case.visit)
+    found = model.halves(case.forecast).filter(half => {
+      openings.any(opening => 2 * opening.starts.from <= half <= 2 * opening.starts.to)
+    })
+
+    expect found == model.workable_halves(case.forecast, case.visit)
+  }
+}
+
+fn least_to_spare(case: model.Case, timetable: [Slot]) -> Speed? {
+  var margins = List<Speed>()
+  for at, slot in timetable {
+    planned = case.visit[at]
+    for half in 2 * slot.work.from..2 * slot.end() {
+      limit = if half < 2 * slot.work.to { planned.limit } else { try planned.pause?.limit }
+      margins.push(limit - (try model.wind_in(case.forecast, half)))
+    }
+  }
+
+  margins.min()
+}
+
+test "the margin is the least that any half second has to spare" (seed: u64) {
+  for case in model.cases(seed) {
+    for opening in find_openings(case.forecast, case.visit) {
+      expect least_to_spare(case, opening.timetable) == opening.tightest_margin()
+    }
+  }
+}
+
+test "the model's cases include timetables with several pauses" {
+  cases = List.filled_by(50, seed => model.cases(u64(seed))).flat_map(some_cases => some_cases)
+  openings = cases.flat_map(case => find_openings(case.forecast, case.visit))
+  expect openings.any(opening => opening.timetable.count(slot => slot.pause is not none) > 1)
 }
