@@ -1,0 +1,66 @@
+test read_wind {
+  "7"                     => 7
+  "7.25"                  => 7.25
+  "7.2500000"             => 7.25
+  "7.2500001"             => 7.251
+  "7.9999"                => 8
+  "0.0001"                => 0.001
+  "-0.0001"               => none
+  "-999"                  => none
+  "7.1234e2"              => 712.34
+  "7.123456e1"            => none
+  "1e999"                 => none
+  "9223372036854775.8071" => none
+  "7,5"                   => none
+  "."                     => none
+  ""                      => none
+}
+
+test read_limit {
+  "0"      => 0
+  "12.5"   => 12.5
+  "7.0001" => none
+  "-1"     => none
+}
+
+test read_duration {
+  "1h30m"  => 5400
+  "1.5h"   => 5400
+  "45 min" => 2700
+  "2d"     => 172_800
+  "90"     => none
+  "0m"     => none
+  "-5m"    => none
+  "1.5s"   => none
+}
+
+test duration_text {
+  5400    => "1h30m"
+  3601    => "1h1s"
+  172_800 => "48h"
+}
+
+test speed_text {
+  10   => "10"
+  0    => "0"
+  7.25 => "7.25"
+}
+
+test "a duration reads back" (length: u32) {
+  expect read_duration(duration_text(Int(length) + 1)) == Int(length) + 1
+}
+
+test "a time needs an offset, and a whole second" {
+  expect read_time("1970-01-01T01:00:05+01:00") == LocalTime { time: 5, offset: 60 }
+  expect read_time("1970-01-01 00:00:05.000Z") == LocalTime { time: 5, offset: 0 }
+  expect read_time(each("1970-01-01T00:00:05", "1970-01-01T00:00:05.5Z", "soon")) is none
+}
+
+test "times are written by the forecast's clock, through a change to summer time" {
+  var zone = Zone.new()
+  winter = read_time("2027-03-28T01:00:00+01:00") else panic("that's a time")
+  zone.note(winter)
+  zone.note(read_time("2027-03-28T03:00:00+02:00") else panic("that's a time"))
+  expect zone.time_text(winter.time + 1800) == "2027-03-28T01:30:00+01:00"
+  expect zone.time_text(winter.time + 3600) == "2027-03-28T03:00:00+02:00"
+}
