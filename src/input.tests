@@ -1,0 +1,75 @@
+const forecast_file: Str = """
+  gust, Time, Wind
+  9,1970-01-01T00:00:00Z, 7.5
+  9,1970-01-01T01:10:00+01:00,
+  9,1970-01-01T00:20:00Z,NaN
+  """
+
+const visit_file: Str = """
+  step,duration,wind_limit,pause_limit,max_pause
+  climb,45m,12,15,2h
+  "lift, slowly",1h30m,8,10,
+  descend,30m,12,,
+  """
+
+test "a forecast may have other columns, any offsets and missing readings" {
+  expect read_forecast(forecast_file, 3600).0.samples == [
+    Sample { time: 0, wind: 7.5 },
+    Sample { time: 600, wind: none },
+    Sample { time: 1200, wind: none },
+  ]
+}
+
+test "a visit's steps may have pauses, with or without a longest time" {
+  expect read_visit(visit_file) == [
+    Step { name: "climb", duration: 2700, limit: 12, pause: Pause { limit: 15, longest: 7200 } },
+    Step { name: "lift, slowly", duration: 5400, limit: 8, pause: Pause { limit: 10 } },
+    Step { name: "descend", duration: 1800, limit: 12 },
+  ]
+}
+
+test "a spreadsheet's file is read, and the pause columns can be left out" {
+  expect read_visit("\u{feff}step,duration,wind_limit\r\nlook,5m,20\r\n")
+    == [Step { name: "look", duration: 300, limit: 20 }]
+}
+
+fn refused_line(read_file: fn() fails Mistake | csv.ParseError) -> Int? {
+  read_file() catch Mistake(mistake) { return mistake.line }
+  none
+}
+
+test "a mistake in a forecast is refused with its line" {
+  (from, to, line) = each(
+    ("Wind", "speed", 1),
+    ("7.5", "-999", 2),
+    ("7.5", "calm", 2),
+    ("00:00:00Z", "00:00:00", 2),
+    ("00:20:00Z", "00:10:00Z", 4),
+    ("00:20:00Z", "00:05:00Z", 4),
+  )
+  expect refused_line(() => _ = read_forecast(forecast_file.replace(from, to), 3600)) == line
+}
+
+test "a mistake in a visit is refused with its line" {
+  (from, to, line) = each(
+    ("max_pause", "max_puase", 1),
+    ("climb", "", 2),
+    ("45m", "45", 2),
+    ("12,15,2h", "12,,2h", 2),
+    ("12,15,2h", "12,2h,", 2),
+    ("12,15,2h", "12,15,0s", 2),
+    ("30m,12", "30m,", 4),
+  )
+  expect refused_line(() => _ = read_visit(visit_file.replace(from, to))) == line
+}
+
+test "a visit needs a step" {
+  expect read_visit(each("", "step,duration,wind_limit\n")) fails Mistake { line: 1, .. }
+}
+
+test "a row with a cell too many is refused, since it may be a decimal comma" {
+  expect read_forecast(forecast_file.replace("7.5", "7,5"), 3600) fails csv.ParseError {
+    line: 2,
+    ..,
+  }
+}
