@@ -5,6 +5,7 @@ import cli
 import csv
 import io
 import system
+import ./blockers
 import ./input
 import ./report
 import ./times { Seconds }
@@ -48,12 +49,17 @@ fn run(options: Options) -> Bool {
   visit = read_file(options.visit, text => input.read_visit(text))
 
   openings = timetable.find_openings(forecast, visit)
+  if openings.is_empty() {
+    io.with_stdout(print => print(report.blocker_text(zone, blockers.find(forecast, visit))))
+    return false
+  }
+
   io.with_stdout(print => {
     print(report.heading(openings.size))
     for opening in openings { print(report.opening_text(zone, visit, opening)) }
   })
 
-  not openings.is_empty()
+  true
 }
 
 fn main() -> u8 {

@@ -57,6 +57,45 @@ test "a gap may be as long as --max-gap, which is an hour unless it's given" wit
   })
 }
 
+fn blocked(explanation: Str) -> CommandResult {
+  CommandResult { exit_code: 1, stdout: "No workable start times.\n\n{explanation}\n" }
+}
+
+test "every step that fits nowhere is named, with what's in its way" with scenarios {
+  expected = """
+    Blocked step: climb, which needs 45m with wind of at most 7.
+      No stretch of the forecast is usable for it.
+      It loses 3h of the forecast to high wind.
+      It loses 2h of the forecast to missing readings.
+
+    Blocked step: lift, which needs 1h1s with wind of at most 8.
+      Its longest window is 1h, from 2027-01-07T09:00:00+01:00 to 2027-01-07T10:00:00+01:00.
+      That window is ended by wind of up to 9 from 2027-01-07T10:00:00+01:00 to 2027-01-07T11:00:00+01:00.
+      It loses 2h of the forecast to high wind.
+      It loses 2h of the forecast to missing readings.
+    """
+  with_tool(() => {
+    write_file("forecast", forecast_file.replace("10.5", ""))
+    write_file("visit", visit_file.replace(",12,", ",7,").replace("1h,", "1h1s,"))
+    expect run_command("forecast visit") == blocked(expected)
+  })
+}
+
+test "a forecast that's too sparse or too short is blamed for it" with scenarios {
+  with_tool(() => {
+    expect run_command("forecast visit --max-gap 30m").stdout
+      .contains("It loses 5h of the forecast to overlong gaps (see --max-gap).")
+
+    write_file("visit", "step,duration,wind_limit\nrepair,6h,20\n")
+    expect run_command("forecast visit").stdout
+      .contains("ended by the end of the forecast at 2027-01-07T11:00:00+01:00.")
+
+    write_file("forecast", each("time,wind\n", "time,wind\n2027-01-07T06:00:00Z,1\n"))
+    expect run_command("forecast visit")
+      == blocked("The forecast has fewer than two samples, so it covers no time.")
+  })
+}
+
 test "bad input is refused, with its file and line" with scenarios {
   with_tool(() => {
     expect run_command("forecast lost") == refusal("lost: no such file or folder")

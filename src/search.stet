@@ -53,7 +53,7 @@ fn starts_ending_in(forecast: Forecast, step: Step, ends: TimeSet) -> TimeSet {
   }
 
   TimeSet.of(forecast.windows(step.limit).flat_map(window => {
-    if window.to - window.from < step.duration { return [] }
+    if window.length() < step.duration { return [] }
     ends.inside(Span { from: window.from + step.duration, to: window.to }).map(end => {
       Span { from: end.from - step.duration, to: end.to - step.duration }
     })

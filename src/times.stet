@@ -10,6 +10,8 @@ pub type Seconds = Int where it > 0
 // All the times from `from` to `to`, including both.
 pub data Span { from: Time, to: Time } where from <= to
 
+pub fn Span.length(self) -> Int { @to - @from }
+
 pub spec fn covers(spans: [Span], time: Int) -> Bool {
   any span in spans { span.from <= time <= span.to }
 }
