@@ -1,18 +1,68 @@
 import ./forecast { Sample }
 import ./helpers { every_ten, step }
+import ./model
 
 fn span(from: Time, to: Time) -> Span { Span { from, to } }
 
 test "a step that just fits is no misfit" {
-  expect misfit(every_ten([9, 5, 5, 9]), step(10, 5)) is none
+  expect misfit(every_ten([9, 5, 5, 9]), [step(10, 5)], 0) is none
 }
 
 test "a misfit has its longest window, what ends that, and the time lost to each cause" {
   var forecast = every_ten([5, 5, 9, 5, 5, 5, none])
   forecast.add(Sample { time: 75, wind: 5 })
-  expect misfit(forecast, step(21, 5)) == Misfit {
-    step: step(21, 5),
+  expect misfit(forecast, [step(21, 5)], 0) == Misfit {
+    at: 0,
     longest: (span(30, 50), :stretch(span(50, 60), :missing_reading)),
     losses: Losses { high_wind: 20, missing_readings: 10, long_gaps: 15 },
+  }
+}
+
+fn is_workable(forecast: Forecast, steps: [Step]) -> Bool {
+  not model.workable_halves(forecast, steps).is_empty()
+}
+
+fn expect_true_miss(forecast: Forecast, blocked: Step, miss: NearMiss) {
+  expect model.workable_halves(forecast, [blocked]).has(2 * miss.start)
+  match miss.obstacle {
+    :stretch(bad, _) => {
+      expect miss.end < bad.to and bad.from < miss.end + blocked.duration
+      expect not model.is_within(forecast, 2 * bad.from, 2 * bad.to, blocked.limit)
+    }
+    :end_of_forecast(end) => expect end < miss.end + blocked.duration
+  }
+}
+
+fn expect_true_mismatch(case: model.Case, found: Mismatch) {
+  expect is_workable(case.forecast, case.visit[..found.at])
+  expect not is_workable(case.forecast, case.visit[..found.at + 1])
+  expect found.too_early is not none or found.too_late is not none
+
+  if found.too_late is some(miss) {
+    expect miss.start < miss.end
+    expect_true_miss(case.forecast, case.visit[found.at], miss)
+  }
+
+  miss = found.too_early else return
+  expect miss.end < miss.start
+  expect_true_miss(case.forecast, case.visit[found.at], miss)
+
+  // If a pause might have helped, the planner gets a reason why it doesn't.
+  pause = case.visit[found.at - 1].pause else return
+  is_safe = model.is_within(case.forecast, 2 * miss.end, 2 * miss.start, pause.limit)
+  expect is_safe == (found.pause_obstacle is none)
+  expect not is_safe or (pause.longest is some(longest) and miss.start - miss.end > longest)
+}
+
+test "what's blamed really blocks the visit, by the model" (seed: u64) {
+  for case in model.cases(seed) {
+    blocker = find(case.forecast, case.visit)
+    expect (blocker is none) == is_workable(case.forecast, case.visit)
+    if blocker is some(:mismatch(found)) { expect_true_mismatch(case, found) }
+    if blocker is some(:misfits(misfits)) {
+      for at, alone in case.visit {
+        expect misfits.any(found => found.at == at) == not is_workable(case.forecast, [alone])
+      }
+    }
   }
 }

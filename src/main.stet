@@ -50,7 +50,8 @@ fn run(options: Options) -> Bool {
 
   openings = timetable.find_openings(forecast, visit)
   if openings.is_empty() {
-    io.with_stdout(print => print(report.blocker_text(zone, blockers.find(forecast, visit))))
+    blocker = blockers.find(forecast, visit) else panic("something blocks a visit with no start")
+    io.with_stdout(print => print(report.blocker_text(zone, visit, blocker)))
     return false
   }
 

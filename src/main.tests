@@ -63,12 +63,12 @@ fn blocked(explanation: Str) -> CommandResult {
 
 test "every step that fits nowhere is named, with what's in its way" with scenarios {
   expected = """
-    Blocked step: climb, which needs 45m with wind of at most 7.
+    Step 1, climb, is blocked. It needs 45m with wind of at most 7.
       No stretch of the forecast is usable for it.
       It loses 3h of the forecast to high wind.
       It loses 2h of the forecast to missing readings.
 
-    Blocked step: lift, which needs 1h1s with wind of at most 8.
+    Step 2, lift, is blocked. It needs 1h1s with wind of at most 8.
       Its longest window is 1h, from 2027-01-07T09:00:00+01:00 to 2027-01-07T10:00:00+01:00.
       That window is ended by wind of up to 9 from 2027-01-07T10:00:00+01:00 to 2027-01-07T11:00:00+01:00.
       It loses 2h of the forecast to high wind.
@@ -93,6 +93,45 @@ test "a forecast that's too sparse or too short is blamed for it" with scenarios
     write_file("forecast", each("time,wind\n", "time,wind\n2027-01-07T06:00:00Z,1\n"))
     expect run_command("forecast visit")
       == blocked("The forecast has fewer than two samples, so it covers no time.")
+  })
+}
+
+test "a window may be ended by a missing reading or a gap" with scenarios {
+  (from, to, obstacle) =
+    each((",9", ",", "a missing reading in the stretch"), ("T11:00", "T11:01", "an overlong gap"))
+  with_tool(() => {
+    write_file("forecast", forecast_file.replace(from, to))
+    write_file("visit", visit_file.replace("1h,", "2h,"))
+    expect run_command("forecast visit").stdout
+      .contains("ended by {obstacle} from 2027-01-07T10:00:00+01:00 to ")
+  })
+}
+
+test "a step that can't follow the others is explained by its nearest misses" with scenarios {
+  early = """
+    Step 2, lift, is blocked. It needs 1h with wind of at most 8.
+      It fits on its own, but never after the steps before it.
+      Nearest miss with the crew too early: climb ends at 2027-01-07T07:00:00+01:00.
+        From then, lift would run into wind of up to 13.5 from 2027-01-07T07:00:00+01:00 to 2027-01-07T08:00:00+01:00.
+        It would have to begin 2h later, at 2027-01-07T09:00:00+01:00.
+    """
+  late = """
+    Nearest miss with the crew too late: climb ends at 2027-01-07T09:45:00+01:00.
+        From then, lift would run into wind of up to 9 from 2027-01-07T10:00:00+01:00 to 2027-01-07T11:00:00+01:00.
+        It would have to begin 45m earlier, at 2027-01-07T09:00:00+01:00.
+    """
+  too_long = "The pause after climb may last only 1h59m."
+  too_windy = "The pause after climb, with a limit of 13, would run into wind of up to 13.5 "
+    + "from 2027-01-07T07:00:00+01:00 to 2027-01-07T08:00:00+01:00."
+  (pause, reason) = each(
+    (",", "No pause is allowed after climb."),
+    ("15,1h59m", too_long),
+    ("13,2h", too_windy),
+    ("13,1h59m", "{too_long}\n    {too_windy}"),
+  )
+  with_tool(() => {
+    write_file("visit", visit_file.replace("15,2h10m", pause))
+    expect run_command("forecast visit") == blocked("{early}\n    {reason}\n  {late}")
   })
 }
 

@@ -1,7 +1,7 @@
 // Puts the results into words.
 import printf
 import unicode
-import ./blockers { Blocker, Misfit, Obstacle }
+import ./blockers { Blocker, Misfit, Mismatch, NearMiss, Obstacle }
 import ./notation { Zone, duration_text, speed_text }
 import ./times { Span }
 import ./timetable { Opening, Period, Slot }
@@ -56,12 +56,14 @@ fn obstacle_text(zone: Zone, obstacle: Obstacle) -> Text {
   }
 }
 
-fn needs_text(step: Step) -> Text {
-  "{duration_text(step.duration)} with wind of at most {speed_text(step.limit)}"
+fn blocked_step_text(steps: [Step], at: Size) -> Text {
+  step = steps[at]
+  needs = "{duration_text(step.duration)} with wind of at most {speed_text(step.limit)}"
+  "\nStep {at + 1}, {name_of(step)}, is blocked. It needs {needs}.\n"
 }
 
-fn misfit_text(zone: Zone, misfit: Misfit) -> Text {
-  var text = "\nBlocked step: {name_of(misfit.step)}, which needs {needs_text(misfit.step)}.\n"
+fn misfit_text(zone: Zone, steps: [Step], misfit: Misfit) -> Text {
+  var text = blocked_step_text(steps, misfit.at)
   if misfit.longest is some((window, obstacle)) {
     text += "  Its longest window is {duration_text(window.length())}, {span_text(zone, window)}.\n"
     text += "  That window is ended by {obstacle_text(zone, obstacle)}.\n"
@@ -83,10 +85,49 @@ fn misfit_text(zone: Zone, misfit: Misfit) -> Text {
   text
 }
 
-pub fn blocker_text(zone: Zone, blocker: Blocker) -> Text {
+fn near_miss_text(zone: Zone, previous: Step, blocked: Step, miss: NearMiss) -> Text {
+  (side, direction) = if miss.end < miss.start { ("early", "later") } else { ("late", "earlier") }
+  apart = duration_text((miss.start - miss.end).abs())
+  "  Nearest miss with the crew too {side}: {name_of(previous)} ends at {zone.time_text(miss.end)}.\n"
+    + "    From then, {name_of(blocked)} would run into {obstacle_text(zone, miss.obstacle)}.\n"
+    + "    It would have to begin {apart} {direction}, at {zone.time_text(miss.start)}.\n"
+}
+
+// Says why the crew can't wait from the end of `previous` until the blocked step fits.
+fn wait_text(zone: Zone, previous: Step, miss: NearMiss, pause_obstacle: Obstacle?) -> Text {
+  name = name_of(previous)
+  pause = previous.pause else return "    No pause is allowed after {name}.\n"
+  var text = ""
+  if pause.longest is some(longest) and miss.start - miss.end > longest {
+    text += "    The pause after {name} may last only {duration_text(longest)}.\n"
+  }
+
+  if pause_obstacle is some(obstacle) {
+    text += "    The pause after {name}, with a limit of {speed_text(pause.limit)}, "
+    text += "would run into {obstacle_text(zone, obstacle)}.\n"
+  }
+
+  text
+}
+
+fn mismatch_text(zone: Zone, steps: [Step], mismatch: Mismatch) -> Text {
+  previous = steps[mismatch.at - 1]
+  blocked = steps[mismatch.at]
+  var text = blocked_step_text(steps, mismatch.at)
+  text += "  It fits on its own, but never after the steps before it.\n"
+  if mismatch.too_early is some(miss) {
+    text += near_miss_text(zone, previous, blocked, miss)
+    text += wait_text(zone, previous, miss, mismatch.pause_obstacle)
+  }
+
+  if mismatch.too_late is some(miss) { text += near_miss_text(zone, previous, blocked, miss) }
+  text
+}
+
+pub fn blocker_text(zone: Zone, steps: [Step], blocker: Blocker) -> Text {
   "No workable start times.\n" + match blocker {
     :too_few_samples => "\nThe forecast has fewer than two samples, so it covers no time.\n"
-    :misfits(misfits) => misfits.map(misfit => misfit_text(zone, misfit)).join("")
-    :sequence => "\nEach step fits on its own, but they don't fit one after another.\n"
+    :misfits(misfits) => misfits.map(misfit => misfit_text(zone, steps, misfit)).join("")
+    :mismatch(mismatch) => mismatch_text(zone, steps, mismatch)
   }
 }
