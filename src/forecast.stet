@@ -14,16 +14,60 @@ pub spec fn is_rising(samples: [Sample]) -> Bool {
 }
 
 // Stretch number i is the time between samples i and i + 1.
-pub type Forecast { pub readonly samples: List<Sample>, pub readonly max_gap: Seconds }
+pub type Forecast {
+  pub readonly samples: List<Sample>,
+  pub readonly max_gap: Seconds,
+  // The highest reading in each full block of samples. Many timetables may share one long pause,
+  // and without this each of them would read all of its samples again.
+  block_peaks: List<Speed?>,
+}
   claim is_rising(@samples)
+  claim @block_peaks.size == @samples.size / block_size
+  claim every block, peak in @block_peaks {
+    is_highest(@samples, block * block_size, (block + 1) * block_size, peak)
+  }
+
+const block_size = 256
+
+// Whether `peak` is the highest reading among the samples numbered `first..end`.
+spec fn is_highest(samples: [Sample], first: Int, end: Int, peak: Speed?) -> Bool {
+  0 <= first <= end <= samples.size
+    and (peak is none or any at in first..end { samples[at].wind == peak })
+    and every at in first..end {
+      if samples[at].wind is some(wind) { peak is some(highest) and wind <= highest }
+    }
+}
+
+fn higher(first: Speed?, second: Speed?) -> Speed? {
+  if (first, second) is (some(a), some(b)) { max(a, b) } else { first else second }
+}
+
+fn highest_wind(samples: [Sample], first: Size, end: Size) -> Speed? {
+  require first <= end <= samples.size
+  claim is_highest(samples, first, end, result)
+
+  var highest: Speed? = none
+  for at in first..end {
+    invariant is_highest(samples, first, at, highest)
+
+    highest = higher(highest, samples[at].wind)
+  }
+
+  highest
+}
 
 pub data OutOfOrder {}
 
-pub fn Forecast.new(max_gap: Seconds) -> Forecast { Forecast { samples: [], max_gap } }
+pub fn Forecast.new(max_gap: Seconds) -> Forecast {
+  Forecast { samples: [], max_gap, block_peaks: [] }
+}
 
 pub fn Forecast.add(edit self, sample: Sample) {
   if @samples.last() is some(last) and sample.time <= last.time { fail OutOfOrder {} }
   @samples.push(sample)
+  if @samples.size % block_size == 0 {
+    @block_peaks.push(highest_wind(@samples, @samples.size - block_size, @samples.size))
+  }
 }
 
 // Whether the time from `from` to `to` includes any of a stretch, however little. Ending or
@@ -119,23 +163,18 @@ pub fn Forecast.peak(self, from: Time, to: Time, limit: Speed) -> Speed {
   first = @samples.partition_point(sample => sample.time <= from) - 1
   last = @samples.partition_point(sample => sample.time < to)
   prove every at in 0..@samples.size { @bears_on(at, from, to) == (first <= at <= last) }
-  highest = highest_wind(@samples[first..last + 1])
+
+  var highest: Speed? = none, next = first
+  while next <= last {
+    invariant first <= next <= last + 1 and is_highest(@samples, first, next, highest)
+
+    block = next / block_size
+    end = min((block + 1) * block_size, last + 1)
+    is_whole = end - next == block_size
+    part = if is_whole { @block_peaks[block] } else { highest_wind(@samples, next, end) }
+    highest = higher(highest, part)
+    next = end
+  }
+
   highest else panic("a safe time has readings")
-}
-
-fn highest_wind(samples: [Sample]) -> Speed? {
-  claim if result is not none {
-    any sample in samples { sample.wind == result }
-  }
-
-  claim every sample in samples {
-    if sample.wind is some(wind) { result is some(highest) and wind <= highest }
-  }
-
-  var highest: Speed? = none
-  for sample in samples {
-    if sample.wind is some(wind) { highest = max(wind, highest else wind) }
-  }
-
-  highest
 }

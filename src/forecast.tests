@@ -37,3 +37,10 @@ test "the peak counts both ends of each stretch that's touched, and no others" {
   expect forecast.peak(10, 31, 8) == 7
   expect forecast.peak(9, 30, 8) == 8
 }
+
+test "a peak is found wherever it lies among the blocks" {
+  gust = each(0, 1, 255, 256, 511, 512, 767, 768, 799)
+  forecast = every_ten(List.filled_by(800, at => if at == gust { 7 } else { 1 }))
+  (first, last) = each((0, 799), (1, 798), (256, 511), (256, 767), (257, 510))
+  expect forecast.peak(10 * first, 10 * last, 8) == if first <= gust <= last { 7 } else { 1 }
+}

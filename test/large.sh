@@ -1,0 +1,27 @@
+#!/bin/sh
+# Searches a year of samples, one a minute. Every third minute is a start of its own, and each has
+# to pause until the year's last minutes, which is the most work that margins can take.
+set -eu
+
+awk 'BEGIN {
+  split("31 28 31 30 31 30 31 31 30 31 30 31", days)
+  print "time,wind"
+  for (month = 1; month <= 12; month++)
+    for (day = 1; day <= days[month]; day++)
+      for (minute = 0; minute < 1440; minute++) {
+        wind = count >= 525597 ? 1 : count % 3 == 2 ? 14 : 10
+        count++
+        printf "2027-%02d-%02dT%02d:%02d:00Z,%d\n", month, day, int(minute / 60), minute % 60, wind
+      }
+}' > forecast.csv
+printf 'step,duration,wind_limit,pause_limit\nclimb,1m,12,15\nlift,2m,8,\n' > visit.csv
+
+timeout 30 "$PROGRAM" forecast.csv visit.csv > out
+[ "$(head -n 1 out)" = '175,199 ranges of workable start times.' ]
+[ "$(grep -c 'tightest margin of 1:' out)" = 175199 ]
+
+sed 's/,15$/,13/' visit.csv > blocked.csv
+code=0
+timeout 30 "$PROGRAM" forecast.csv blocked.csv > out || code=$?
+[ "$code" = 1 ]
+grep -q 'Step 2, lift, is blocked' out
