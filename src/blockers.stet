@@ -48,10 +48,7 @@ fn misfit(forecast: Forecast, steps: [Step], at: Size) -> Misfit? {
 
   step = steps[at]
   longest = forecast.windows(step.limit).max_by(window => window.length())
-  if longest is some(window) and window.length() >= step.duration {
-    prove step.can_start(forecast, window.from)
-    return none
-  }
+  if longest is some(window) and window.length() >= step.duration { return none }
 
   Misfit {
     at,

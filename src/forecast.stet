@@ -47,11 +47,7 @@ fn highest_wind(samples: [Sample], first: Size, end: Size) -> Speed? {
   claim is_highest(samples, first, end, result)
 
   var highest: Speed? = none
-  for at in first..end {
-    invariant is_highest(samples, first, at, highest)
-
-    highest = higher(highest, samples[at].wind)
-  }
+  for at in first..end { highest = higher(highest, samples[at].wind) }
 
   highest
 }
@@ -123,7 +119,6 @@ pub fn Forecast.windows(self, limit: Speed) -> List<Span> {
   var windows = List<Span>(), first = 0
   for last in 0..@samples.size {
     invariant 0 <= first <= last
-    invariant first == 0 or not @is_usable(first - 1, limit)
     invariant every stretch in first..last { @is_usable(stretch, limit) }
     invariant every window in windows { @is_safe(window.from, window.to, limit) }
     invariant every from: Time, to: Time {

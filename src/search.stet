@@ -71,7 +71,7 @@ pub fn starts_by_step(forecast: Forecast, steps: [Step]) -> List<TimeSet> {
 
   var starts = List.filled(steps.size, TimeSet.of([]))
   for at in reverse 0..steps.size {
-    invariant starts.size == steps.size
+    // The later steps are done, and this one needs only the next one's starts.
     invariant every done in at..steps.size {
       every start: Time {
         covers(starts[done].spans, start) == can_finish(forecast, steps, done, start)

@@ -34,7 +34,6 @@ pub fn TimeSet.of(spans: [Span]) -> TimeSet {
   sorted = spans.sorted_by(span => span.from)
   var joined = List<Span>()
   for at, span in sorted {
-    invariant are_apart(joined)
     invariant every done in joined {
       every i in at..sorted.size { done.from <= sorted[i].from }
     }

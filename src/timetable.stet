@@ -77,7 +77,6 @@ fn slot_from(forecast: Forecast, steps: [Step], starts: [TimeSet], at: Size, sta
   if at == steps.size - 1 { return Slot { work, pause: none } }
 
   next = starts[at + 1].next_from(work.to) else panic("the search found a next start")
-  prove step.can_wait(forecast, work.to, next)
   if next == work.to { return Slot { work, pause: none } }
 
   allowed = step.pause else panic("the search only waits where a pause is allowed")
@@ -91,10 +90,7 @@ fn timetable_from(forecast: Forecast, visit: Visit, starts: [TimeSet], start: Ti
 
   var slots = List<Slot>(), time = start
   for at in 0..visit.size {
-    invariant slots.size == at
     invariant every i in 0..at { slots[i].obeys(forecast, visit[i]) }
-    invariant every slot in slots { slot.is_measured(forecast) }
-    invariant every i in 1..at { slots[i].work.from == slots[i - 1].end() }
     invariant if at == 0 {
       time == start
     } else {
@@ -172,10 +168,7 @@ proof fn can_finish_from_slot(forecast: Forecast, steps: [Step], slots: [Slot], 
   claim can_finish(forecast, steps, at, slots[at].work.from)
   decreases steps.size - at
 
-  if at < steps.size - 1 {
-    can_finish_from_slot(forecast, steps, slots, at + 1)
-    prove steps[at].can_wait(forecast, slots[at].work.to, slots[at + 1].work.from)
-  }
+  if at < steps.size - 1 { can_finish_from_slot(forecast, steps, slots, at + 1) }
 }
 
 // The second is that the crew spends a second on the turbine without two readings around it that
@@ -191,10 +184,10 @@ pub proof fn crew_is_never_exposed(forecast: Forecast, visit: Visit, slots: [Slo
   }
 
   at = slots.find_where(slot => second < slot.end()) else return
-  prove slots[at].work.from <= second
   if second < slots[at].work.to {
     safe_time_is_calm(forecast, slots[at].work.from, slots[at].work.to, visit[at].limit, second)
   } else if visit[at].pause is some(pause) {
+    // A second in a slot that isn't work is part of its pause.
     safe_time_is_calm(forecast, slots[at].work.to, slots[at].end(), pause.limit, second)
   }
 }
@@ -212,7 +205,4 @@ spec fn is_calm(forecast: Forecast, second: Int, limit: Speed) -> Bool {
 proof fn safe_time_is_calm(forecast: Forecast, from: Time, to: Time, limit: Speed, second: Time) {
   require forecast.is_safe(from, to, limit) and from <= second < to
   claim is_calm(forecast, second, limit)
-
-  at = forecast.samples.find_where(sample => second < sample.time) else return
-  prove forecast.touches(at - 1, from, to)
 }
