@@ -17,3 +17,24 @@
 5. The margin that I'm shown is the least that the timetable has to spare, pauses included.
 6. If no start works, I'm told which step is blocked, and by what.
 7. A file with a mistake in it is refused, and never guessed at.
+
+## Other rules
+- A step or pause that begins or ends exactly on a sample doesn't touch the stretch on the other side.
+- A pause is optional. One that isn't taken needn't be within its limit, and none is taken after the
+  last step. A `max_pause` with no `pause_limit` is refused.
+- A sample timetable takes each pause for as short a time as lets the visit finish.
+- Times and durations are whole seconds, and a fraction is refused. A duration needs a unit, and
+  can't be zero.
+- A limit has at most three decimal places. A reading with more is rounded up, which never changes
+  whether it's within a limit, and may understate a margin by less than 0.001.
+- `NA`, `N/A`, `NaN` and `null`, in any case, are missing readings too. A negative one is refused.
+- A forecast with a repeated or out-of-order time is refused. One with fewer than two samples has no
+  workable start.
+- Column names ignore case, and spaces around a cell are dropped. An unknown column in a visit is
+  refused, since it may be a misspelled `max_pause`.
+- The report writes each time with the offset of the last sample that isn't after it.
+- The clock is never read, so starts in the past are listed if the forecast covers them.
+- With no workable start, every step that fits nowhere on its own is named. If each of them fits, the
+  first that can't follow the earlier ones is named, with its nearest miss on each side.
+- A stretch that's both an overlong gap and has a bad reading is blamed on the gap, and one with both
+  a missing and a high reading on the missing one.
