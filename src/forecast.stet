@@ -95,9 +95,27 @@ pub spec fn Forecast.is_safe(self, from: Int, to: Int, limit: Speed) -> Bool {
 // Why a stretch can't be used.
 pub type Hazard = long_gap | missing_reading | high_wind(Speed)
 
+// A gap is blamed before a missing reading, and that before the wind. The wind that's named is the
+// higher of the stretch's two readings.
+pub spec fn Forecast.is_spoiled_by(self, stretch: Int, limit: Speed, hazard: Hazard) -> Bool {
+  if not 0 <= stretch < @samples.size - 1 { return false }
+  before = @samples[stretch]
+  after = @samples[stretch + 1]
+  is_close = after.time <= before.time + @max_gap
+  match hazard {
+    :long_gap => not is_close
+    :missing_reading => is_close and (before.wind is none or after.wind is none)
+    :high_wind(wind) => is_close
+      and wind > limit
+      and (before.wind, after.wind) is (some(first), some(second))
+      and wind == max(first, second)
+  }
+}
+
 pub fn Forecast.hazard(self, stretch: Size, limit: Speed) -> Hazard? {
   require stretch < @samples.size - 1
   claim (result is none) == @is_usable(stretch, limit)
+  claim if result is some(hazard) { @is_spoiled_by(stretch, limit, hazard) }
 
   before = @samples[stretch]
   after = @samples[stretch + 1]

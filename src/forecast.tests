@@ -20,6 +20,20 @@ test "a gap is unsafe once it's longer than the maximum" {
   expect forecast.hazard(1, 8) == :long_gap
 }
 
+test "high wind is named by the stretch's higher reading, whichever end that's at" {
+  forecast = every_ten([5, 12, 9, 11, 5])
+  expect [0, 1, 2, 3].map(stretch => forecast.hazard(stretch, 8))
+    == [:high_wind(12), :high_wind(12), :high_wind(11), :high_wind(11)]
+}
+
+test "a gap is blamed before a missing reading, and that before the wind" {
+  var forecast = every_ten([9, none, 9])
+  forecast.add(Sample { time: 31, wind: 9 })
+  forecast.add(Sample { time: 42, wind: none })
+  expect [0, 1, 2, 3].map(stretch => forecast.hazard(stretch, 8))
+    == [:missing_reading, :missing_reading, :long_gap, :long_gap]
+}
+
 test "fewer than two samples cover no time" {
   expect every_ten([]).windows(8).is_empty()
   expect every_ten([0]).windows(8).is_empty()
