@@ -1,6 +1,6 @@
 // Works out what blocks a visit that has no workable start.
 import ./forecast { Forecast, Hazard, Speed }
-import ./times { Span, Time, TimeSet }
+import ./times { Half, Span, Time, TimeSet }
 import ./visit { Step, Visit }
 
 pub type Obstacle = stretch(Span, Hazard) | end_of_forecast(Time)
@@ -44,7 +44,7 @@ pub data Misfit { at: Size, longest: (Span, Obstacle)?, losses: Losses }
 
 fn misfit(forecast: Forecast, steps: [Step], at: Size) -> Misfit? {
   require at < steps.size
-  claim (result is none) == any start: Time { steps[at].can_start(forecast, start) }
+  claim (result is none) == any start: Half { steps[at].can_start(forecast, start) }
 
   step = steps[at]
   longest = forecast.windows(step.limit).max_by(window => window.length())
@@ -80,7 +80,7 @@ fn ready_after(forecast: Forecast, step: Step, ends: TimeSet) -> TimeSet {
     })
   })
 
-  TimeSet.of(ends.spans + waits)
+  ends.including(waits)
 }
 
 // The step before the blocked one can end at `end`, and the blocked one would fit from `start`.

@@ -1,5 +1,5 @@
 // The wind forecast, and the rule for which parts of it are safe.
-import ./times { Seconds, Span, Time }
+import ./times { Half, Seconds, Span, Time }
 
 // Speeds are exact, so that a reading that equals a limit is always within it.
 pub type Speed = Decimal(3)
@@ -67,11 +67,12 @@ pub fn Forecast.add(edit self, sample: Sample) {
 }
 
 // Whether the time from `from` to `to` includes any of a stretch, however little. Ending or
-// beginning exactly on a sample doesn't touch the stretch on its other side.
+// beginning exactly on a sample doesn't touch the stretch on its other side. Like all the spec
+// functions, this takes its times in half seconds.
 pub spec fn Forecast.touches(self, stretch: Int, from: Int, to: Int) -> Bool {
   0 <= stretch < @samples.size - 1
-    and @samples[stretch].time < to
-    and from < @samples[stretch + 1].time
+    and 2 * @samples[stretch].time < to
+    and from < 2 * @samples[stretch + 1].time
 }
 
 pub spec fn Forecast.is_usable(self, stretch: Int, limit: Speed) -> Bool {
@@ -86,7 +87,7 @@ pub spec fn Forecast.is_usable(self, stretch: Int, limit: Speed) -> Bool {
 // The spec's rule: the time is inside the forecast, and every stretch that it touches is usable.
 pub spec fn Forecast.is_safe(self, from: Int, to: Int, limit: Speed) -> Bool {
   @samples.size > 0
-    and @samples[0].time <= from < to <= @samples[@samples.size - 1].time
+    and 2 * @samples[0].time <= from < to <= 2 * @samples[@samples.size - 1].time
     and every stretch in 0..@samples.size - 1 {
       if @touches(stretch, from, to) { @is_usable(stretch, limit) }
     }
@@ -128,9 +129,9 @@ pub fn Forecast.hazard(self, stretch: Size, limit: Speed) -> Hazard? {
 // Returns the unbroken runs of usable stretches.
 pub fn Forecast.windows(self, limit: Speed) -> List<Span> {
   // Some time is safe exactly when it lies inside one window.
-  claim every from: Time, to: Time {
+  claim every from: Half, to: Half {
     if from < to {
-      @is_safe(from, to, limit) == any window in result { window.from <= from and to <= window.to }
+      @is_safe(from, to, limit) == any window in result { window.holds(from) and window.holds(to) }
     }
   }
 
@@ -138,10 +139,10 @@ pub fn Forecast.windows(self, limit: Speed) -> List<Span> {
   for last in 0..@samples.size {
     invariant 0 <= first <= last
     invariant every stretch in first..last { @is_usable(stretch, limit) }
-    invariant every window in windows { @is_safe(window.from, window.to, limit) }
-    invariant every from: Time, to: Time {
-      if @is_safe(from, to, limit) and (first == @samples.size or from < @samples[first].time) {
-        any window in windows { window.from <= from and to <= window.to }
+    invariant every window in windows { @is_safe(2 * window.from, 2 * window.to, limit) }
+    invariant every from: Half, to: Half {
+      if @is_safe(from, to, limit) and (first == @samples.size or from < 2 * @samples[first].time) {
+        any window in windows { window.holds(from) and window.holds(to) }
       }
     }
 
@@ -170,12 +171,12 @@ pub spec fn Forecast.is_peak(self, from: Int, to: Int, peak: Speed) -> Bool {
 
 // Returns the highest reading at either end of any stretch that a safe time touches.
 pub fn Forecast.peak(self, from: Time, to: Time, limit: Speed) -> Speed {
-  proved require @is_safe(from, to, limit)
-  claim @is_peak(from, to, result) and result <= limit
+  proved require @is_safe(2 * from, 2 * to, limit)
+  claim @is_peak(2 * from, 2 * to, result) and result <= limit
 
   first = @samples.partition_point(sample => sample.time <= from) - 1
   last = @samples.partition_point(sample => sample.time < to)
-  prove every at in 0..@samples.size { @bears_on(at, from, to) == (first <= at <= last) }
+  prove every at in 0..@samples.size { @bears_on(at, 2 * from, 2 * to) == (first <= at <= last) }
 
   var highest: Speed? = none, next = first
   while next <= last {

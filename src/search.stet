@@ -1,14 +1,16 @@
 // Finds every workable start. The search goes backward from the last step: the times when a step
 // can begin give the times when the one before it may end, and so when that one can begin.
 import ./forecast { Forecast }
-import ./times { Span, Time, TimeSet, covers }
+import ./times { Half, Span, TimeSet, covers }
 import ./visit { Pause, Step, can_finish }
 
 // Returns the times from which the crew can wait for one of `next_starts` without leaving `window`.
 fn waits_inside(window: Span, pause: Pause, next_starts: TimeSet) -> List<Span> {
-  claim every end: Time {
-    covers(result, end) == any next: Time {
-      window.from <= end <= next <= window.to
+  claim every end: Half {
+    covers(result, end) == any next: Half {
+      end <= next
+        and window.holds(end)
+        and window.holds(next)
         and pause.can_last(next - end)
         and covers(next_starts.spans, next)
     }
@@ -22,8 +24,8 @@ fn waits_inside(window: Span, pause: Pause, next_starts: TimeSet) -> List<Span> 
 
   // The shortest wait is the one that shows that there is one.
   prove every i in 0..nexts.size {
-    every end: Time {
-      if waits[i].from <= end <= waits[i].to { covers(nexts, max(end, nexts[i].from)) }
+    every end: Half {
+      if waits[i].holds(end) { covers(nexts, max(end, 2 * nexts[i].from)) }
     }
   }
 
@@ -32,24 +34,55 @@ fn waits_inside(window: Span, pause: Pause, next_starts: TimeSet) -> List<Span> 
 
 // Returns the times when `step` may end, if the next step has to begin at one of `next_starts`.
 fn ends_before(forecast: Forecast, step: Step, next_starts: TimeSet) -> TimeSet {
-  claim every end: Time {
-    covers(result.spans, end) == any next: Time {
+  claim every end: Half {
+    covers(result.spans, end) == any next: Half {
       step.can_wait(forecast, end, next) and covers(next_starts.spans, next)
     }
   }
 
   // Going straight on isn't a pause, so it needn't be within the pause's limit.
-  prove every end: Time { step.can_wait(forecast, end, end) }
+  prove every end: Half { step.can_wait(forecast, end, end) }
   pause = step.pause else return next_starts
-  waits = forecast.windows(pause.limit).flat_map(window => waits_inside(window, pause, next_starts))
-  TimeSet.of(next_starts.spans + waits)
+  windows = forecast.windows(pause.limit)
+  waits = windows.flat_map(window => waits_inside(window, pause, next_starts))
+  prove every end: Half, next: Half {
+    if next != end and step.can_wait(forecast, end, next) and covers(next_starts.spans, next) {
+      covers(waits, end)
+    }
+  }
+
+  prove every window in windows {
+    every end: Half, next: Half {
+      if end <= next and window.holds(end) and window.holds(next) and pause.can_last(next - end) {
+        step.can_wait(forecast, end, next)
+      }
+    }
+  }
+
+  prove every end: Half {
+    if covers(waits, end) {
+      any next: Half {
+        step.can_wait(forecast, end, next) and covers(next_starts.spans, next)
+      }
+    }
+  }
+
+  prove every end: Half {
+    if covers(next_starts.spans, end) {
+      any next: Half {
+        step.can_wait(forecast, end, next) and covers(next_starts.spans, next)
+      }
+    }
+  }
+
+  next_starts.including(waits)
 }
 
 // Returns the times when `step` can begin, if it has to end at one of `ends`.
 fn starts_ending_in(forecast: Forecast, step: Step, ends: TimeSet) -> TimeSet {
-  claim every start: Time {
+  claim every start: Half {
     covers(result.spans, start)
-      == (step.can_start(forecast, start) and covers(ends.spans, start + step.duration))
+      == (step.can_start(forecast, start) and covers(ends.spans, start + 2 * step.duration))
   }
 
   TimeSet.of(forecast.windows(step.limit).flat_map(window => {
@@ -64,7 +97,7 @@ fn starts_ending_in(forecast: Forecast, step: Step, ends: TimeSet) -> TimeSet {
 pub fn starts_by_step(forecast: Forecast, steps: [Step]) -> List<TimeSet> {
   claim result.size == steps.size
   claim every at in 0..steps.size {
-    every start: Time {
+    every start: Half {
       covers(result[at].spans, start) == can_finish(forecast, steps, at, start)
     }
   }
@@ -73,7 +106,7 @@ pub fn starts_by_step(forecast: Forecast, steps: [Step]) -> List<TimeSet> {
   for at in reverse 0..steps.size {
     // The later steps are done, and this one needs only the next one's starts.
     invariant every done in at..steps.size {
-      every start: Time {
+      every start: Half {
         covers(starts[done].spans, start) == can_finish(forecast, steps, done, start)
       }
     }

@@ -4,6 +4,10 @@
 // Seconds since the start of 1970, in UTC.
 pub type Time = Int
 
+// A time in half seconds, so `2 * time` is the same moment as a Time. Only claims use it. In whole
+// seconds, they couldn't tell one span from two that are a second apart.
+pub type Half = i128
+
 // A length of time.
 pub type Seconds = Int where it > 0
 
@@ -12,8 +16,10 @@ pub data Span { from: Time, to: Time } where from <= to
 
 pub fn Span.length(self) -> Int { @to - @from }
 
-pub spec fn covers(spans: [Span], time: Int) -> Bool {
-  any span in spans { span.from <= time <= span.to }
+pub spec fn Span.holds(self, half: Int) -> Bool { 2 * @from <= half <= 2 * @to }
+
+pub spec fn covers(spans: [Span], half: Int) -> Bool {
+  any span in spans { span.holds(half) }
 }
 
 // The spans are in order, and no two share even an instant.
@@ -29,7 +35,7 @@ pub type TimeSet { pub readonly spans: List<Span> }
 // Joins the spans that overlap or touch. Spans that are a second apart stay apart, since the times
 // between them are in neither.
 pub fn TimeSet.of(spans: [Span]) -> TimeSet {
-  claim every time: Time { covers(result.spans, time) == covers(spans, time) }
+  claim every time: Half { covers(result.spans, time) == covers(spans, time) }
 
   sorted = spans.sorted_by(span => span.from)
   var joined = List<Span>()
@@ -38,7 +44,7 @@ pub fn TimeSet.of(spans: [Span]) -> TimeSet {
       every i in at..sorted.size { done.from <= sorted[i].from }
     }
 
-    invariant every time: Time { covers(joined, time) == covers(sorted[..at], time) }
+    invariant every time: Half { covers(joined, time) == covers(sorted[..at], time) }
 
     if joined.last() is some(last) and span.from <= last.to {
       joined[joined.size - 1] = Span { from: last.from, to: max(last.to, span.to) }
@@ -48,6 +54,14 @@ pub fn TimeSet.of(spans: [Span]) -> TimeSet {
   }
 
   TimeSet { spans: joined }
+}
+
+pub fn TimeSet.including(self, more: [Span]) -> TimeSet {
+  claim every time: Half {
+    covers(result.spans, time) == (covers(@spans, time) or covers(more, time))
+  }
+
+  TimeSet.of(@spans + more)
 }
 
 // Returns the position of the first span that hasn't ended before `time`.
@@ -60,9 +74,9 @@ fn TimeSet.first_reaching(self, time: Time) -> Size {
 
 // Returns the earliest time in the set that isn't before `time`.
 pub fn TimeSet.next_from(self, time: Time) -> Time? {
-  claim if result is some(next) { next >= time and covers(@spans, next) }
-  claim every other: Time {
-    if other >= time and covers(@spans, other) { result is some(next) and next <= other }
+  claim if result is some(next) { next >= time and covers(@spans, 2 * next) }
+  claim every other: Half {
+    if other >= 2 * time and covers(@spans, other) { result is some(next) and 2 * next <= other }
   }
 
   span = try @spans.get(@first_reaching(time))
@@ -72,8 +86,8 @@ pub fn TimeSet.next_from(self, time: Time) -> Time? {
 // Returns the parts of the set that lie inside `bounds`.
 pub fn TimeSet.inside(self, bounds: Span) -> List<Span> {
   claim every part in result { bounds.from <= part.from and part.to <= bounds.to }
-  claim every time: Time {
-    covers(result, time) == (covers(@spans, time) and bounds.from <= time <= bounds.to)
+  claim every time: Half {
+    covers(result, time) == (covers(@spans, time) and bounds.holds(time))
   }
 
   first = @first_reaching(bounds.from)

@@ -2,7 +2,7 @@
 // timetable and its tightest margin.
 import ./forecast { Forecast, Speed }
 import ./search
-import ./times { Span, Time, TimeSet, covers }
+import ./times { Half, Span, Time, TimeSet, covers }
 import ./visit { Step, Visit, can_finish }
 
 // A time of working or pausing, with the limit that applies and the highest reading that counts.
@@ -21,13 +21,13 @@ pub fn Slot.end(self) -> Time {
 spec fn Slot.obeys(self, forecast: Forecast, step: Step) -> Bool {
   @work.to == @work.from + step.duration
     and @work.limit == step.limit
-    and forecast.is_safe(@work.from, @work.to, step.limit)
+    and forecast.is_safe(2 * @work.from, 2 * @work.to, step.limit)
     and if @pause is some(pause) {
       step.pause is some(allowed)
         and pause.from == @work.to
         and pause.limit == allowed.limit
-        and allowed.can_last(pause.to - pause.from)
-        and forecast.is_safe(pause.from, pause.to, allowed.limit)
+        and allowed.can_last(2 * pause.to - 2 * pause.from)
+        and forecast.is_safe(2 * pause.from, 2 * pause.to, allowed.limit)
     }
 }
 
@@ -40,7 +40,7 @@ pub spec fn is_timetable(forecast: Forecast, steps: [Step], slots: [Slot]) -> Bo
 }
 
 spec fn Period.is_measured(self, forecast: Forecast) -> Bool {
-  forecast.is_peak(@from, @to, @peak) and @peak <= @limit
+  forecast.is_peak(2 * @from, 2 * @to, @peak) and @peak <= @limit
 }
 
 spec fn Slot.is_measured(self, forecast: Forecast) -> Bool {
@@ -48,14 +48,14 @@ spec fn Slot.is_measured(self, forecast: Forecast) -> Bool {
 }
 
 fn measure(forecast: Forecast, from: Time, to: Time, limit: Speed) -> Period {
-  proved require forecast.is_safe(from, to, limit)
+  proved require forecast.is_safe(2 * from, 2 * to, limit)
 
   Period { from, to, limit, peak: forecast.peak(from, to, limit) }
 }
 
 spec fn are_starts(forecast: Forecast, steps: [Step], starts: [TimeSet]) -> Bool {
   starts.size == steps.size and every at in 0..steps.size {
-    every start: Time {
+    every start: Half {
       covers(starts[at].spans, start) == can_finish(forecast, steps, at, start)
     }
   }
@@ -63,13 +63,13 @@ spec fn are_starts(forecast: Forecast, steps: [Step], starts: [TimeSet]) -> Bool
 
 // Does step number `at` from `start`, and then pauses no longer than the later steps need.
 fn slot_from(forecast: Forecast, steps: [Step], starts: [TimeSet], at: Size, start: Time) -> Slot {
-  proved require are_starts(forecast, steps, starts) and can_finish(forecast, steps, at, start)
+  proved require are_starts(forecast, steps, starts) and can_finish(forecast, steps, at, 2 * start)
   claim result.work.from == start
   claim result.obeys(forecast, steps[at]) and result.is_measured(forecast)
   claim if at == steps.size - 1 {
     result.pause is none
   } else {
-    can_finish(forecast, steps, at + 1, result.end())
+    can_finish(forecast, steps, at + 1, 2 * result.end())
   }
 
   step = steps[at]
@@ -84,7 +84,7 @@ fn slot_from(forecast: Forecast, steps: [Step], starts: [TimeSet], at: Size, sta
 }
 
 fn timetable_from(forecast: Forecast, visit: Visit, starts: [TimeSet], start: Time) -> List<Slot> {
-  proved require are_starts(forecast, visit, starts) and can_finish(forecast, visit, 0, start)
+  proved require are_starts(forecast, visit, starts) and can_finish(forecast, visit, 0, 2 * start)
   claim is_timetable(forecast, visit, result) and result[0].work.from == start
   claim every slot in result { slot.is_measured(forecast) }
 
@@ -100,7 +100,7 @@ fn timetable_from(forecast: Forecast, visit: Visit, starts: [TimeSet], start: Ti
     invariant if at == visit.size {
       slots[at - 1].pause is none
     } else {
-      can_finish(forecast, visit, at, time)
+      can_finish(forecast, visit, at, 2 * time)
     }
 
     slot = slot_from(forecast, visit, starts, at, time)
@@ -113,9 +113,17 @@ fn timetable_from(forecast: Forecast, visit: Visit, starts: [TimeSet], start: Ti
 
 pub fn find_openings(forecast: Forecast, visit: Visit) -> List<Opening> {
   // The ranges hold all the workable starts, and nothing else.
-  claim every start: Time {
-    (any opening in result { opening.starts.from <= start <= opening.starts.to })
-      == can_finish(forecast, visit, 0, start)
+  claim every start: Half {
+    (any opening in result { opening.starts.holds(start) }) == can_finish(forecast, visit, 0, start)
+  }
+
+  // They're in order and don't overlap.
+  claim every at in 1..result.size { result[at - 1].starts.to < result[at].starts.from }
+
+  // None is split in two, since a start just outside either end of a range doesn't work.
+  claim every opening in result {
+    not can_finish(forecast, visit, 0, 2 * opening.starts.from - 1)
+      and not can_finish(forecast, visit, 0, 2 * opening.starts.to + 1)
   }
 
   // Each sample timetable keeps to the rules, and has the true peak for each period.
@@ -165,7 +173,7 @@ pub proof fn no_start_is_missed(forecast: Forecast, visit: Visit, slots: [Slot])
 
 proof fn can_finish_from_slot(forecast: Forecast, steps: [Step], slots: [Slot], at: Size) {
   require is_timetable(forecast, steps, slots) and at < steps.size
-  claim can_finish(forecast, steps, at, slots[at].work.from)
+  claim can_finish(forecast, steps, at, 2 * slots[at].work.from)
   decreases steps.size - at
 
   if at < steps.size - 1 { can_finish_from_slot(forecast, steps, slots, at + 1) }
@@ -203,6 +211,6 @@ spec fn is_calm(forecast: Forecast, second: Int, limit: Speed) -> Bool {
 }
 
 proof fn safe_time_is_calm(forecast: Forecast, from: Time, to: Time, limit: Speed, second: Time) {
-  require forecast.is_safe(from, to, limit) and from <= second < to
+  require forecast.is_safe(2 * from, 2 * to, limit) and from <= second < to
   claim is_calm(forecast, second, limit)
 }

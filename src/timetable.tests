@@ -1,4 +1,4 @@
-import ./helpers { every_ten, step }
+import ./helpers { every_ten, spans, step }
 import ./model
 import ./visit { Pause }
 
@@ -31,6 +31,19 @@ test "no pause is taken after the last step" {
   [opening] = find_openings(every_ten([1, 1]), [step(10, 1, Pause { limit: 0 })])
     else panic("expected a range")
   expect opening.timetable[0].pause is none
+}
+
+test "starts that wait for different calm spells make one range" {
+  visit = [step(5, 9, Pause { limit: 9, longest: 30 }), step(10, 5)]
+  openings = find_openings(every_ten([9, 5, 5, 9, 5, 5]), visit)
+  expect openings.map(opening => opening.starts) == spans([(0, 35)])
+}
+
+// From 9 the crew goes straight on, and from 10 it can pause. Between them it can do neither.
+test "two ranges may be only a second apart" {
+  visit = [step(10, 9, Pause { limit: 5 }), step(1, 9), step(10, 1)]
+  openings = find_openings(every_ten([9, 9, 1, 1, 5, 1, 1]), visit)
+  expect openings.map(opening => opening.starts) == spans([(9, 9), (10, 39)])
 }
 
 test "the ranges match a model that tries every half second" (seed: u64) {

@@ -1,7 +1,7 @@
 // The steps of a visit, and the rules for what makes one workable. The search is proved against
-// these rules, and never runs them.
+// these rules, and never runs them. They count in half seconds.
 import ./forecast { Forecast, Speed }
-import ./times { Seconds, Time }
+import ./times { Half, Seconds }
 
 // With no `longest`, the crew may wait for as long as the wind is within `limit`.
 pub data Pause { limit: Speed, longest: Seconds? = none }
@@ -12,11 +12,11 @@ pub data Step { name: Text, duration: Seconds, limit: Speed, pause: Pause? = non
 pub type Visit = List<Step> where not it.is_empty()
 
 pub spec fn Pause.can_last(self, length: Int) -> Bool {
-  if @longest is some(longest) { length <= longest } else { true }
+  if @longest is some(longest) { length <= 2 * longest } else { true }
 }
 
 pub spec fn Step.can_start(self, forecast: Forecast, start: Int) -> Bool {
-  forecast.is_safe(start, start + @duration, @limit)
+  forecast.is_safe(start, start + 2 * @duration, @limit)
 }
 
 // Whether the next step may begin at `next`, if this one ends at `end`.
@@ -32,8 +32,8 @@ pub spec fn can_finish(forecast: Forecast, steps: [Step], at: Int, start: Int) -
   decreases steps.size - at
 
   if not 0 <= at < steps.size or not steps[at].can_start(forecast, start) { return false }
-  at == steps.size - 1 or any next: Time {
-    steps[at].can_wait(forecast, start + steps[at].duration, next)
+  at == steps.size - 1 or any next: Half {
+    steps[at].can_wait(forecast, start + 2 * steps[at].duration, next)
       and can_finish(forecast, steps, at + 1, next)
   }
 }
