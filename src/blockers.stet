@@ -1,7 +1,7 @@
 // Works out what blocks a visit that has no workable start.
 import ./forecast { Forecast, Hazard, Speed }
-import ./times { Half, Span, Time, TimeSet }
-import ./visit { Step, Visit }
+import ./times { Half, Span, Time, TimeSet, covers }
+import ./visit { Pause, Step, Visit, can_reach, directions_agree, is_reachable, is_workable }
 
 pub type Obstacle = stretch(Span, Hazard) | end_of_forecast(Time)
 
@@ -42,9 +42,20 @@ fn losses_under(forecast: Forecast, limit: Speed) -> Losses {
 // if it has any, and what ends that.
 pub data Misfit { at: Size, longest: (Span, Obstacle)?, losses: Losses }
 
+// Whether `misfits` has just those of the first `count` steps that fit nowhere, in order.
+spec fn are_misfits(forecast: Forecast, steps: [Step], count: Int, misfits: [Misfit]) -> Bool {
+  count <= steps.size
+    and (every found in misfits { found.at < count and not steps[found.at].fits(forecast) })
+    and (every i in 1..misfits.size { misfits[i - 1].at < misfits[i].at })
+    and every at in 0..count {
+      steps[at].fits(forecast) or any found in misfits { found.at == at }
+    }
+}
+
 fn misfit(forecast: Forecast, steps: [Step], at: Size) -> Misfit? {
   require at < steps.size
-  claim (result is none) == any start: Half { steps[at].can_start(forecast, start) }
+  claim (result is none) == steps[at].fits(forecast)
+  claim if result is some(found) { found.at == at }
 
   step = steps[at]
   longest = forecast.windows(step.limit).max_by(window => window.length())
@@ -59,6 +70,10 @@ fn misfit(forecast: Forecast, steps: [Step], at: Size) -> Misfit? {
 
 // Returns the times when `step` can begin, if it has to be one of `ready`.
 fn starts_among(forecast: Forecast, step: Step, ready: TimeSet) -> TimeSet {
+  claim every start: Half {
+    covers(result.spans, start) == (step.can_start(forecast, start) and covers(ready.spans, start))
+  }
+
   TimeSet.of(forecast.windows(step.limit).flat_map(window => {
     if window.length() < step.duration { return [] }
     ready.inside(Span { from: window.from, to: window.to - step.duration })
@@ -67,18 +82,74 @@ fn starts_among(forecast: Forecast, step: Step, ready: TimeSet) -> TimeSet {
 
 // Returns the times when `step` can begin, if nothing has to come before it.
 fn starts_alone(forecast: Forecast, step: Step) -> TimeSet {
+  claim every start: Half {
+    covers(result.spans, start) == step.can_start(forecast, start)
+  }
+
   starts_among(forecast, step, TimeSet.of(forecast.windows(step.limit)))
+}
+
+// Returns the times until which the crew can wait after one of `ends`, without leaving `window`.
+fn waits_inside(window: Span, pause: Pause, ends: TimeSet) -> List<Span> {
+  claim every next: Half {
+    covers(result, next) == any end: Half {
+      end <= next
+        and window.holds(end)
+        and window.holds(next)
+        and pause.can_last(next - end)
+        and covers(ends.spans, end)
+    }
+  }
+
+  inside = ends.inside(window)
+  waits = inside.map(end => {
+    latest = if pause.longest is some(longest) { end.to + longest } else { window.to }
+    Span { from: end.from, to: min(latest, window.to) }
+  })
+
+  // The shortest wait is the one that shows that there is one.
+  prove every i in 0..inside.size {
+    every next: Half {
+      if waits[i].holds(next) { covers(inside, min(next, 2 * inside[i].to)) }
+    }
+  }
+
+  waits
 }
 
 // Returns the times when the crew can be ready for the next step, if `step` ends at one of `ends`.
 fn ready_after(forecast: Forecast, step: Step, ends: TimeSet) -> TimeSet {
+  claim every next: Half {
+    covers(result.spans, next) == any end: Half {
+      covers(ends.spans, end) and step.can_wait(forecast, end, next)
+    }
+  }
+
+  prove every end: Half { step.can_wait(forecast, end, end) }
   pause = step.pause else return ends
-  waits = forecast.windows(pause.limit).flat_map(window => {
-    ends.inside(window).map(end => {
-      latest = if pause.longest is some(longest) { end.to + longest } else { window.to }
-      Span { from: end.from, to: min(latest, window.to) }
-    })
-  })
+  windows = forecast.windows(pause.limit)
+  waits = windows.flat_map(window => waits_inside(window, pause, ends))
+  prove every end: Half, next: Half {
+    if next != end and step.can_wait(forecast, end, next) and covers(ends.spans, end) {
+      covers(waits, next)
+    }
+  }
+
+  prove every window in windows {
+    every end: Half, next: Half {
+      if end <= next and window.holds(end) and window.holds(next) and pause.can_last(next - end) {
+        step.can_wait(forecast, end, next)
+      }
+    }
+  }
+
+  prove every next: Half {
+    if covers(waits, next) {
+      any end: Half {
+        covers(ends.spans, end) and step.can_wait(forecast, end, next)
+      }
+    }
+  }
 
   ends.including(waits)
 }
@@ -97,6 +168,12 @@ pub data Mismatch {
   pause_obstacle: Obstacle?,
 }
 
+spec fn Mismatch.is_first_blocked(self, forecast: Forecast, steps: [Step]) -> Bool {
+  1 <= @at < steps.size
+    and not is_reachable(forecast, steps, @at)
+    and every earlier in 0..@at { is_reachable(forecast, steps, earlier) }
+}
+
 fn nearest_miss(forecast: Forecast, step: Step, pairs: [(Time, Time)]) -> NearMiss? {
   (end, start) = try pairs.min_by(pair => (pair.1 - pair.0).abs())
   NearMiss { end, start, obstacle: obstacle_after(forecast, end, step.limit) }
@@ -108,6 +185,8 @@ fn pause_obstacle(forecast: Forecast, previous: Step, miss: NearMiss) -> Obstacl
 }
 
 fn mismatch(forecast: Forecast, steps: [Step], at: Size, ends: TimeSet) -> Mismatch {
+  claim result.at == at
+
   starts = starts_alone(forecast, steps[at])
   early = ends.spans.filter_map(end => starts.next_from(end.to).map(start => (end.to, start)))
   late = starts.spans.filter_map(start => ends.next_from(start.to).map(end => (end, start.to)))
@@ -124,18 +203,27 @@ fn mismatch(forecast: Forecast, steps: [Step], at: Size, ends: TimeSet) -> Misma
   }
 }
 
-// Goes forward through the steps, unlike the search, to find how far a crew could get. Each step
-// must fit on its own.
+// Goes forward through the steps, unlike the search, to find how far a crew could get.
 fn first_mismatch(forecast: Forecast, steps: Visit) -> Mismatch? {
+  proved require steps[0].fits(forecast)
+  claim if result is some(found) {
+    found.is_first_blocked(forecast, steps)
+  } else {
+    every at in 0..steps.size { is_reachable(forecast, steps, at) }
+  }
+
   var starts = starts_alone(forecast, steps[0])
   for at in 1..steps.size {
-    previous = steps[at - 1]
-    ends = TimeSet.of(starts.spans.map(start => {
-      Span { from: start.from + previous.duration, to: start.to + previous.duration }
-    }))
+    invariant every done in 0..at { is_reachable(forecast, steps, done) }
+    invariant every start: Half {
+      covers(starts.spans, start) == can_reach(forecast, steps, at - 1, start)
+    }
 
+    previous = steps[at - 1]
+    ends = starts.later_by(previous.duration)
     starts = starts_among(forecast, steps[at], ready_after(forecast, previous, ends))
     if starts.spans.is_empty() { return mismatch(forecast, steps, at, ends) }
+    prove covers(starts.spans, 2 * starts.spans[0].from)
   }
 
   none
@@ -145,10 +233,26 @@ pub type Blocker = too_few_samples | misfits(List<Misfit>) | mismatch(Mismatch)
 
 // Returns none if nothing blocks the visit.
 pub fn find(forecast: Forecast, visit: Visit) -> Blocker? {
+  claim (result is none) == is_workable(forecast, visit)
+  claim (result is some(:too_few_samples)) == (forecast.samples.size < 2)
+
+  // The steps that fit nowhere are all named, once each and in order, and no others are.
+  claim if result is some(:misfits(named)) {
+    not named.is_empty() and are_misfits(forecast, visit, visit.size, named)
+  }
+
+  // If every step fits, the first that can't follow the earlier ones is named.
+  claim if result is some(:mismatch(found)) {
+    found.is_first_blocked(forecast, visit) and every step in visit { step.fits(forecast) }
+  }
+
+  proof directions_agree(forecast, visit)
   if forecast.samples.size < 2 { return :too_few_samples }
 
   var misfits = List<Misfit>()
   for at in 0..visit.size {
+    invariant are_misfits(forecast, visit, at, misfits)
+
     if misfit(forecast, visit, at) is some(found) { misfits.push(found) }
   }
 

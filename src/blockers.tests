@@ -18,7 +18,7 @@ test "a misfit has its longest window, what ends that, and the time lost to each
   }
 }
 
-fn is_workable(forecast: Forecast, steps: [Step]) -> Bool {
+fn has_start(forecast: Forecast, steps: [Step]) -> Bool {
   not model.workable_halves(forecast, steps).is_empty()
 }
 
@@ -34,8 +34,8 @@ fn expect_true_miss(forecast: Forecast, blocked: Step, miss: NearMiss) {
 }
 
 fn expect_true_mismatch(case: model.Case, found: Mismatch) {
-  expect is_workable(case.forecast, case.visit[..found.at])
-  expect not is_workable(case.forecast, case.visit[..found.at + 1])
+  expect has_start(case.forecast, case.visit[..found.at])
+  expect not has_start(case.forecast, case.visit[..found.at + 1])
   expect found.too_early is not none or found.too_late is not none
 
   if found.too_late is some(miss) {
@@ -57,11 +57,11 @@ fn expect_true_mismatch(case: model.Case, found: Mismatch) {
 test "what's blamed really blocks the visit, by the model" (seed: u64) {
   for case in model.cases(seed) {
     blocker = find(case.forecast, case.visit)
-    expect (blocker is none) == is_workable(case.forecast, case.visit)
+    expect (blocker is none) == has_start(case.forecast, case.visit)
     if blocker is some(:mismatch(found)) { expect_true_mismatch(case, found) }
     if blocker is some(:misfits(misfits)) {
       for at, alone in case.visit {
-        expect misfits.any(found => found.at == at) == not is_workable(case.forecast, [alone])
+        expect misfits.any(found => found.at == at) == not has_start(case.forecast, [alone])
       }
     }
   }

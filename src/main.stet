@@ -50,7 +50,11 @@ fn run(options: Options) -> Bool {
 
   openings = timetable.find_openings(forecast, visit)
   if openings.is_empty() {
-    blocker = blockers.find(forecast, visit) else panic("something blocks a visit with no start")
+    found = blockers.find(forecast, visit)
+
+    // The two searches agree, so a visit with no start always has a blocker.
+    prove found is not none
+    blocker = found else never
     io.with_stdout(print => print(report.blocker_text(zone, visit, blocker)))
     return false
   }

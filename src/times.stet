@@ -64,6 +64,14 @@ pub fn TimeSet.including(self, more: [Span]) -> TimeSet {
   TimeSet.of(@spans + more)
 }
 
+pub fn TimeSet.later_by(self, length: Seconds) -> TimeSet {
+  claim every time: Half {
+    covers(result.spans, time) == covers(@spans, time - 2 * length)
+  }
+
+  TimeSet { spans: @spans.map(span => Span { from: span.from + length, to: span.to + length }) }
+}
+
 // Returns the position of the first span that hasn't ended before `time`.
 fn TimeSet.first_reaching(self, time: Time) -> Size {
   claim result <= @spans.size
