@@ -18,6 +18,20 @@ test "a misfit has its longest window, what ends that, and the time lost to each
   }
 }
 
+test "of several misses on each side, the nearest is chosen" {
+  // The first step can't end as a calm spell begins, since there's too little time before each.
+  forecast = every_ten([
+    5, 5, 5, 9, 9, 9, 1, 1, 5, 9,
+    5, 5, 5, 9, 5, 1, 1, 9,
+    5, 5, 5, 9, 9, 9, 9, 1, 1, 5,
+  ])
+  some(:mismatch(found)) = find(forecast, [step(15, 5), step(10, 1)]) else panic("no mismatch")
+  expect found.too_early
+    == NearMiss { end: 120, start: 150, obstacle: :stretch(span(120, 130), :high_wind(9)) }
+  expect found.too_late
+    == NearMiss { end: 155, start: 150, obstacle: :stretch(span(160, 170), :high_wind(9)) }
+}
+
 fn has_start(forecast: Forecast, steps: [Step]) -> Bool {
   not model.workable_halves(forecast, steps).is_empty()
 }

@@ -67,8 +67,8 @@ pub fn Forecast.add(edit self, sample: Sample) {
 }
 
 // Whether the time from `from` to `to` includes any of a stretch, however little. Ending or
-// beginning exactly on a sample doesn't touch the stretch on its other side. Like all the spec
-// functions, this takes its times in half seconds.
+// beginning exactly on a sample doesn't touch the stretch on its other side. The spec functions
+// here take their times in half seconds.
 pub spec fn Forecast.touches(self, stretch: Int, from: Int, to: Int) -> Bool {
   0 <= stretch < @samples.size - 1
     and 2 * @samples[stretch].time < to

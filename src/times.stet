@@ -91,6 +91,23 @@ pub fn TimeSet.next_from(self, time: Time) -> Time? {
   max(span.from, time)
 }
 
+// Pairs the end of each span with the next time in `other`, if there is one.
+pub fn TimeSet.gaps_to(self, other: TimeSet) -> List<(Time, Time)> {
+  proved require every time: Half { not (covers(@spans, time) and covers(other.spans, time)) }
+  claim every gap in result {
+    gap.0 < gap.1 and covers(@spans, 2 * gap.0) and covers(other.spans, 2 * gap.1)
+  }
+
+  // There's no way from this set to the other that doesn't cross one of the gaps.
+  claim every from: Half, to: Half {
+    if from < to and covers(@spans, from) and covers(other.spans, to) {
+      any gap in result { from <= 2 * gap.0 and 2 * gap.1 <= to }
+    }
+  }
+
+  @spans.filter_map(span => other.next_from(span.to).map(next => (span.to, next)))
+}
+
 // Returns the parts of the set that lie inside `bounds`.
 pub fn TimeSet.inside(self, bounds: Span) -> List<Span> {
   claim every part in result { bounds.from <= part.from and part.to <= bounds.to }
