@@ -1,6 +1,6 @@
 import ./forecast { Sample }
 import ./helpers { every_ten, step }
-import ./model
+import ./model { has_start }
 
 fn span(from: Time, to: Time) -> Span { Span { from, to } }
 
@@ -30,10 +30,6 @@ test "of several misses on each side, the nearest is chosen" {
     == NearMiss { end: 120, start: 150, obstacle: :stretch(span(120, 130), :high_wind(9)) }
   expect found.too_late
     == NearMiss { end: 155, start: 150, obstacle: :stretch(span(160, 170), :high_wind(9)) }
-}
-
-fn has_start(forecast: Forecast, steps: [Step]) -> Bool {
-  not model.workable_halves(forecast, steps).is_empty()
 }
 
 fn expect_true_miss(forecast: Forecast, blocked: Step, miss: NearMiss) {
@@ -78,5 +74,42 @@ test "what's blamed really blocks the visit, by the model" (seed: u64) {
         expect misfits.any(found => found.at == at) == not has_start(case.forecast, [alone])
       }
     }
+  }
+}
+
+// The least number of half seconds from one of `earlier` to one of `later` that's after it.
+fn least_distance(earlier: [Int], later: [Int]) -> Int? {
+  earlier.flat_map(from => later.filter(to => to > from).map(to => to - from)).min()
+}
+
+test "no miss is nearer than the nearest, by the model" (seed: u64) {
+  for case in model.mismatched_cases(seed) {
+    some(:mismatch(found)) = find(case.forecast, case.visit) else panic("no mismatch")
+    expect_true_mismatch(case, found)
+
+    ends = model.end_halves(case.forecast, case.visit[..found.at])
+    starts = model.workable_halves(case.forecast, [case.visit[found.at]])
+    expect found.too_early.map(miss => 2 * (miss.start - miss.end)) == least_distance(ends, starts)
+    expect found.too_late.map(miss => 2 * (miss.end - miss.start)) == least_distance(starts, ends)
+  }
+}
+
+test "each unsafe second of the forecast is lost to one cause, by the model" (seed: u64) {
+  for case in model.cases(seed) {
+    samples = case.forecast.samples
+    limit = case.visit[0].limit
+    var expected = Losses {}
+    for second in 0..(samples.last()?.time else 0) {
+      after = samples.find_where(sample => sample.time > second) else panic("the last is later")
+      if model.wind_in(case.forecast, 2 * second) is some(wind) {
+        if wind > limit { expected.high_wind += 1 }
+      } else if samples[after].time - samples[after - 1].time > case.forecast.max_gap {
+        expected.long_gaps += 1
+      } else {
+        expected.missing_readings += 1
+      }
+    }
+
+    expect losses_under(case.forecast, limit) == expected
   }
 }

@@ -15,6 +15,20 @@ pub fn cases(seed: u64) -> List<Case> {
   List.filled_by(20, _ => Case { forecast: draw_forecast(edit rng), visit: draw_visit(edit rng) })
 }
 
+// Few of those have steps that each fit but can't follow each other, so these all do.
+pub fn mismatched_cases(seed: u64) -> List<Case> {
+  var rng = random.new(seed), found = List<Case>()
+  while found.size < 3 {
+    forecast = draw_forecast(edit rng)
+    visit = draw_visit(edit rng)
+    if visit.all(step => has_start(forecast, [step])) and not has_start(forecast, visit) {
+      found.push(Case { forecast, visit })
+    }
+  }
+
+  found
+}
+
 // There are only four speeds, so that readings often equal limits.
 fn speed(level: Int) -> Speed { Speed.units(1500 * level) }
 
@@ -72,6 +86,21 @@ pub fn workable_halves(forecast: Forecast, steps: [Step]) -> List<Int> {
     is_within(forecast, start, end, step.limit)
       and (steps.size == 1 or later.any(next => may_follow(forecast, step, end, next)))
   })
+}
+
+pub fn has_start(forecast: Forecast, steps: [Step]) -> Bool {
+  not workable_halves(forecast, steps).is_empty()
+}
+
+// Returns the half seconds at which the last of the steps can end, with all of them done.
+pub fn end_halves(forecast: Forecast, steps: [Step]) -> List<Int> {
+  last = steps.size - 1
+  earlier = if last > 0 { end_halves(forecast, steps[..last]) } else { [] }
+  workable_halves(forecast, steps[last..])
+    .filter(
+      start => last == 0 or earlier.any(end => may_follow(forecast, steps[last - 1], end, start))
+    )
+    .map(start => start + 2 * steps[last].duration)
 }
 
 fn may_follow(forecast: Forecast, step: Step, end: Int, next: Int) -> Bool {
