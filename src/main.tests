@@ -41,6 +41,52 @@ test "a range that's between samples, and only works by pausing" with scenarios 
   with_tool(() => expect run_command("forecast visit") == CommandResult { stdout: expected })
 }
 
+test "several ranges are printed in order, each with its own timetable" with scenarios {
+  // The clocks go forward during the second range's lift.
+  forecast = """
+    time,wind
+    2027-03-27T20:00:00+01:00,7
+    2027-03-27T21:00:00+01:00,6
+    2027-03-27T22:00:00+01:00,5
+    2027-03-27T23:00:00+01:00,16
+    2027-03-28T00:00:00+01:00,11.9
+    2027-03-28T01:00:00+01:00,9
+    2027-03-28T01:30:00+01:00,7
+    2027-03-28T03:30:00+02:00,7.5
+    2027-03-28T04:00:00+02:00,
+    2027-03-28T05:00:00+02:00,3
+    2027-03-28T06:00:00+02:00,4
+    2027-03-28T06:45:00+02:00,8
+    """
+  expected = """
+    3 ranges of workable start times.
+
+    Start any time from 2027-03-27T20:00:00+01:00 to 2027-03-27T20:15:00+01:00.
+    Sample timetable, with a tightest margin of 1:
+      step   from                       to                         wind  limit  margin
+      climb  2027-03-27T20:00:00+01:00  2027-03-27T20:45:00+01:00     7     12       5
+      lift   2027-03-27T20:45:00+01:00  2027-03-27T21:45:00+01:00     7      8       1
+
+    Start any time from 2027-03-28T00:00:00+01:00 to 2027-03-28T00:45:00+01:00.
+    Sample timetable, with a tightest margin of 0.1:
+      step     from                       to                         wind  limit  margin
+      climb    2027-03-28T00:00:00+01:00  2027-03-28T00:45:00+01:00  11.9     12     0.1
+      (pause)  2027-03-28T00:45:00+01:00  2027-03-28T01:30:00+01:00  11.9     15     3.1
+      lift     2027-03-28T01:30:00+01:00  2027-03-28T03:30:00+02:00   7.5      8     0.5
+
+    Start at exactly 2027-03-28T05:00:00+02:00.
+    Sample timetable, with a tightest margin of 0:
+      step   from                       to                         wind  limit  margin
+      climb  2027-03-28T05:00:00+02:00  2027-03-28T05:45:00+02:00     4     12       8
+      lift   2027-03-28T05:45:00+02:00  2027-03-28T06:45:00+02:00     8      8       0
+
+    """
+  with_tool(() => {
+    write_file("forecast", forecast)
+    expect run_command("forecast visit") == CommandResult { stdout: expected }
+  })
+}
+
 test "a range may be a single instant" with scenarios {
   with_tool(() => {
     write_file("visit", visit_file.replace("2h10m", "2h"))
@@ -132,6 +178,48 @@ test "a step that can't follow the others is explained by its nearest misses" wi
   with_tool(() => {
     write_file("visit", visit_file.replace("15,2h10m", pause))
     expect run_command("forecast visit") == blocked("{early}\n    {reason}\n  {late}")
+  })
+}
+
+test "a later step that can't follow is explained by the step just before it" with scenarios {
+  // Only the pause after rig is to blame, and not the more generous ones before it.
+  (first_steps, number) =
+    each(("climb,30m,12,15,5h", 3), ("sail,20m,12,20,\nclimb,10m,12,15,5h", 4))
+  too_windy = "The pause after rig, with a limit of 13, would run into wind of up to 13.5 "
+    + "from 2027-01-07T07:00:00+01:00 to 2027-01-07T08:00:00+01:00."
+  (pause, reason) = each(
+    (",", "No pause is allowed after rig."),
+    ("14,10m", "The pause after rig may last only 10m."),
+    ("13,", too_windy),
+  )
+  visit = """
+    step,duration,wind_limit,pause_limit,max_pause
+    {first_steps}
+    rig,20m,11,{pause}
+    lift,1h,8,16,4h
+    descend,25m,10,,
+    """
+  expected = """
+    Step {number}, lift, is blocked. It needs 1h with wind of at most 8.
+      It fits on its own, but never after the steps before it.
+      Nearest miss with the crew too early: rig ends at 2027-01-07T07:00:00+01:00.
+        From then, lift would run into wind of up to 13.5 from 2027-01-07T07:00:00+01:00 to 2027-01-07T08:00:00+01:00.
+        It would have to begin 2h later, at 2027-01-07T09:00:00+01:00.
+        {reason}
+      Nearest miss with the crew too late: rig ends at 2027-01-07T09:20:00+01:00.
+        From then, lift would run into wind of up to 9 from 2027-01-07T10:00:00+01:00 to 2027-01-07T11:00:00+01:00.
+        It would have to begin 20m earlier, at 2027-01-07T09:00:00+01:00.
+    """
+  with_tool(() => {
+    write_file("visit", visit)
+    expect run_command("forecast visit") == blocked(expected)
+  })
+}
+
+test "a step's name can't add a line to the report, or control the terminal" with scenarios {
+  with_tool(() => {
+    write_file("visit", "step,duration,wind_limit\n\"a\nb\u{1b}c\",{each("1h", "9h")},20\n")
+    expect run_command("forecast visit").stdout.contains("a\u{fffd}b\u{fffd}c")
   })
 }
 
