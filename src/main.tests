@@ -1,5 +1,7 @@
 // These tests run the real main on a simulated machine.
 import server/scenarios { CommandResult, run_command, start_command, write_file }
+import ./model
+import ./model_text
 
 const forecast_file: Str = """
   time,wind
@@ -84,6 +86,25 @@ test "several ranges are printed in order, each with its own timetable" with sce
   with_tool(() => {
     write_file("forecast", forecast)
     expect run_command("forecast visit") == CommandResult { stdout: expected }
+  })
+}
+
+test "the whole report matches the slow model's" (seed: u64) with scenarios {
+  with_tool(() => {
+    for case in model.cases(seed) {
+      write_file("forecast", model_text.forecast_file(case))
+      write_file("visit", model_text.visit_file(case))
+      result = run_command("forecast visit --max-gap {case.forecast.max_gap}s")
+      if model_text.report(case) is some(expected) {
+        expect result.exit_code == 0
+        expect result.stdout.lines().map(line => "{line.words().list().join(" ")}\n").join("")
+          == expected
+      } else {
+        expect result.exit_code == 1
+        expect result.stdout.starts_with("No workable start times.\n")
+        expect result.stdout.contains(", is blocked.") == (case.forecast.samples.size >= 2)
+      }
+    }
   })
 }
 

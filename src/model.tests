@@ -103,7 +103,7 @@ pub fn end_halves(forecast: Forecast, steps: [Step]) -> List<Int> {
     .map(start => start + 2 * steps[last].duration)
 }
 
-fn may_follow(forecast: Forecast, step: Step, end: Int, next: Int) -> Bool {
+pub fn may_follow(forecast: Forecast, step: Step, end: Int, next: Int) -> Bool {
   if next <= end { return next == end }
   pause = step.pause else return false
   if pause.longest is some(longest) and next - end > 2 * longest { return false }
