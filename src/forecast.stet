@@ -55,10 +55,16 @@ fn highest_wind(samples: [Sample], first: Size, end: Size) -> Speed? {
 pub data OutOfOrder {}
 
 pub fn Forecast.new(max_gap: Seconds) -> Forecast {
+  claim result.samples.is_empty() and result.max_gap == max_gap
+
   Forecast { samples: [], max_gap, block_peaks: [] }
 }
 
 pub fn Forecast.add(edit self, sample: Sample) {
+  claim succeeds == every earlier in old @samples { earlier.time < sample.time }
+  claim @samples == if succeeds { old @samples + [sample] } else { old @samples }
+  claim @max_gap == old @max_gap
+
   if @samples.last() is some(last) and sample.time <= last.time { fail OutOfOrder {} }
   @samples.push(sample)
   if @samples.size % block_size == 0 {

@@ -47,6 +47,17 @@ spec fn Slot.is_measured(self, forecast: Forecast) -> Bool {
   @work.is_measured(forecast) and if @pause is some(pause) { pause.is_measured(forecast) }
 }
 
+// Whether the visit couldn't be finished if step number `at` were followed by a shorter pause.
+spec fn Slot.is_prompt(self, forecast: Forecast, steps: [Step], at: Int) -> Bool {
+  if @pause is some(pause) {
+    every next: Half {
+      if 2 * pause.from <= next < 2 * pause.to { not can_finish(forecast, steps, at + 1, next) }
+    }
+  } else {
+    true
+  }
+}
+
 fn measure(forecast: Forecast, from: Time, to: Time, limit: Speed) -> Period {
   proved require forecast.is_safe(2 * from, 2 * to, limit)
 
@@ -66,6 +77,7 @@ fn slot_from(forecast: Forecast, steps: [Step], starts: [TimeSet], at: Size, sta
   proved require are_starts(forecast, steps, starts) and can_finish(forecast, steps, at, 2 * start)
   claim result.work.from == start
   claim result.obeys(forecast, steps[at]) and result.is_measured(forecast)
+  claim result.is_prompt(forecast, steps, at)
   claim if at == steps.size - 1 {
     result.pause is none
   } else {
@@ -87,10 +99,12 @@ fn timetable_from(forecast: Forecast, visit: Visit, starts: [TimeSet], start: Ti
   proved require are_starts(forecast, visit, starts) and can_finish(forecast, visit, 0, 2 * start)
   claim is_timetable(forecast, visit, result) and result[0].work.from == start
   claim every slot in result { slot.is_measured(forecast) }
+  claim every at, slot in result { slot.is_prompt(forecast, visit, at) }
 
   var slots = List<Slot>(), time = start
   for at in 0..visit.size {
     invariant every i in 0..at { slots[i].obeys(forecast, visit[i]) }
+    invariant every i in 0..at { slots[i].is_prompt(forecast, visit, i) }
     invariant if at == 0 {
       time == start
     } else {
@@ -131,6 +145,11 @@ pub fn find_openings(forecast: Forecast, visit: Visit) -> List<Opening> {
     is_timetable(forecast, visit, opening.timetable)
       and opening.timetable[0].work.from == opening.starts.from
       and every slot in opening.timetable { slot.is_measured(forecast) }
+  }
+
+  // It pauses no longer than it has to.
+  claim every opening in result {
+    every at, slot in opening.timetable { slot.is_prompt(forecast, visit, at) }
   }
 
   starts = search.starts_by_step(forecast, visit)
