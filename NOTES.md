@@ -24,9 +24,12 @@
   last step. A `max_pause` with no `pause_limit` is refused.
 - A sample timetable takes each pause for as short a time as lets the visit finish.
 - Times and durations are whole seconds, and a fraction is refused. A duration needs a unit, and
-  can't be zero.
+  can't be zero. It's also refused if it's written too finely to read exactly: in `ns`, with more
+  than six decimal places, or with both a fraction and a unit under a second.
+- A leap second, 23:59:60 UTC on June 30 or December 31, is read as the second after it.
 - A limit has at most three decimal places. A reading with more is rounded up, which never changes
-  whether it's within a limit, and may understate a margin by less than 0.001.
+  whether it's within a limit, and may understate a margin by less than 0.001. A reading that has
+  an exponent is refused if it would need rounding.
 - `NA`, `N/A`, `NaN` and `null`, in any case, are missing readings too. A negative one is refused.
 - A forecast with a repeated or out-of-order time is refused. One with fewer than two samples has no
   workable start.

@@ -22,9 +22,31 @@ pub fn read_wind(text: Str) -> Speed? {
 
 pub fn speed_text(speed: Speed) -> Text { speed.text().without_trailing_zeros() }
 
+const digits = ascii_set("0123456789")
+const between_units = ascii_set("0123456789. ")
+
+// Returns the most decimal places that any number in the text has, apart from trailing zeros.
+fn decimal_places(text: Str) -> Int {
+  var most = 0, rest = text.bytes
+  while rest.cut('.') is (_, some(after)) {
+    fraction = after[..after.skip(0, digits)]
+    if fraction.find_last_where(digit => digit != '0') is some(last) { most = max(most, last + 1) }
+    rest = after
+  }
+
+  most
+}
+
+// Whether a duration could have a part under a microsecond, which `parse_duration` would drop.
+fn is_too_fine(text: Str) -> Bool {
+  units = text.split_in(between_units).list()
+  has_small_unit = units.any(unit => ["ms", "us", "µs", "μs"].any(small => unit.starts_with(small)))
+  units.has("ns") or decimal_places(text) > if has_small_unit { 0 } else { 6 }
+}
+
 pub fn read_duration(text: Str) -> Seconds? {
   duration = try time.parse_duration(text)
-  if duration.micros() % 1_000_000 != 0 { return none }
+  if is_too_fine(text) or duration.micros() % 1_000_000 != 0 { return none }
   Seconds.of(duration.seconds())
 }
 
@@ -38,8 +60,8 @@ pub data LocalTime { time: Time, offset: time.Offset }
 
 pub fn read_time(text: Str) -> LocalTime? {
   (timestamp, offset) = time.Timestamp.parse_zoned(text) catch _ { return none }
-  (seconds, nanoseconds) = timestamp.to_parts()
-  if nanoseconds == 0 { LocalTime { time: seconds, offset } } else { none }
+  if decimal_places(text) > 0 { return none }
+  LocalTime { time: timestamp.to_parts().0, offset }
 }
 
 // Remembers the offsets in a forecast, so that the report follows its clock changes.

@@ -34,6 +34,16 @@ test read_duration {
   "1.5s"   => none
 }
 
+test "a fraction of a second is refused, however small it is" {
+  expect read_duration(each("1.0000001s", "0.6666666667h", "1000.0001ms", "1s 0.1usec", "1s1ns"))
+    is none
+  expect read_time("1970-01-01T00:00:05.0000000001Z") is none
+}
+
+test "a whole number of seconds may be written with a point, or in a small unit" {
+  expect read_duration(each("9.000000000s", "0.0025h", "0.15 mins", "9000ms")) == 9
+}
+
 test duration_text {
   5400    => "1h30m"
   3601    => "1h1s"
