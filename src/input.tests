@@ -63,6 +63,54 @@ test "a mistake in a visit is refused with its line" {
   expect refused_line(() => _ = read_visit(visit_file.replace(from, to))) == line
 }
 
+test "a missing reading may be spelled in several ways, and is never taken for calm" {
+  word = each("", " ", "NA", "n/a", "N/A", "nan", "null", "NULL")
+  expect read_forecast(forecast_file.replace("7.5", word), 3600).0.samples[0].wind is none
+}
+
+fn with_cell(file: Str, line: Int, column: Int, text: Str) -> Text {
+  var lines: List<Text> = file.lines().map(row => "{row}")
+  var cells: List<Text> = lines[line - 1].split(',').map(before => "{before}")
+  cells[column] = text
+  lines[line - 1] = cells.join(",")
+  lines.join("\n")
+}
+
+test "nonsense is refused in every cell that holds a number or a time" {
+  nonsense = each("?", "-", "-1", "-1m", "1 2", "8kn", "1.2.3", "inf", "0x10", "none", "\"7,5\"")
+  for column in 1..=2 {
+    expect read_forecast(with_cell(forecast_file, 3, column, nonsense), 3600) fails Mistake {
+      line: 3,
+      ..,
+    }
+  }
+
+  for column in 1..=4 {
+    expect read_visit(with_cell(visit_file, 2, column, nonsense)) fails Mistake { line: 2, .. }
+  }
+}
+
+test "a visit has no missing readings, so NA is a mistake there" {
+  expect read_visit(with_cell(visit_file, 2, each(1..=4), "NA")) fails Mistake { line: 2, .. }
+}
+
+test "a column that's needed can't be left out, even with no rows" {
+  expect read_forecast(each("", "time\n", "wind\n"), 3600) fails Mistake { line: 1, .. }
+  visit = each("duration,wind_limit\n1h,8", "step,wind_limit\nlift,8", "step,duration\nlift,1h")
+  expect read_visit(visit) fails Mistake { line: 1, .. }
+}
+
+test "a column that's named twice is refused, since either might be meant" {
+  expect read_forecast(
+    forecast_file.replace("gust", each(" Wind", "WIND")),
+    3600,
+  ) fails csv.ParseError { line: 1, .. }
+}
+
+test "a row with a cell too few is refused, since it may have lost its max_pause" {
+  expect read_visit(visit_file.replace("15,2h", "15")) fails csv.ParseError { line: 2, .. }
+}
+
 test "a visit needs a step" {
   expect read_visit(each("", "step,duration,wind_limit\n")) fails Mistake { line: 1, .. }
 }

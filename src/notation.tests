@@ -16,6 +16,15 @@ test read_wind {
   ""                      => none
 }
 
+test "a long reading is rounded up, to the next thousandth" (thousandths: u32, zeros: u8) {
+  exact = "{thousandths / 1000}.{(thousandths % 1000).zero_pad(3)}{"0".repeat(zeros)}"
+  expect read_wind(exact) == Speed.units(Int(thousandths))
+  expect read_wind("{exact}1") == Speed.units(Int(thousandths) + 1)
+  expect read_wind("{exact}9") == Speed.units(Int(thousandths) + 1)
+  expect read_wind("-{exact}1") is none
+  expect read_limit("{exact}1") is none
+}
+
 test read_limit {
   "0"      => 0
   "12.5"   => 12.5
