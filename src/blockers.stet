@@ -26,13 +26,13 @@ spec fn Obstacle.is_first_after(self, forecast: Forecast, start: Time, limit: Sp
 }
 
 // Whether this is the first thing that the time from `from` to `to` runs into.
-spec fn Obstacle.stops(self, forecast: Forecast, from: Time, to: Time, limit: Speed) -> Bool {
+spec fn Obstacle.stops(self, forecast: Forecast, from: Time, to: Int, limit: Speed) -> Bool {
   @is_first_after(forecast, from, limit) and @from() < to
 }
 
 // Returns the first thing that stops work under `limit`, if it begins at `start`.
 fn obstacle_after(forecast: Forecast, start: Time, limit: Speed) -> Obstacle {
-  require not forecast.samples.is_empty() and forecast.samples[0].time <= start
+  require forecast.has_begun_by(start)
   claim result.is_first_after(forecast, start, limit)
 
   samples = forecast.samples
@@ -69,6 +69,7 @@ fn losses_under(forecast: Forecast, limit: Speed) -> Losses {
 // Step number `at` fits nowhere in the forecast, even on its own. `longest` is its longest window,
 // if it has any, and what ends that.
 pub data Misfit { at: Size, longest: (Span, Obstacle)?, losses: Losses }
+  where if longest is some((window, _)) { window.from < window.to } else { true }
 
 spec fn Misfit.is_right(self, forecast: Forecast, step: Step) -> Bool {
   length = if @longest is some((window, _)) { window.to - window.from } else { 0 }
@@ -199,7 +200,7 @@ fn ready_after(forecast: Forecast, step: Step, ends: TimeSet) -> TimeSet {
 
 // The step before the blocked one can end at `end`, and the blocked one would fit from `start`.
 // `obstacle` is what stops it if it begins at `end`.
-pub data NearMiss { end: Time, start: Time, obstacle: Obstacle }
+pub data NearMiss { end: Time, start: Time, obstacle: Obstacle } where end != start
 
 // Whether the step before number `at` can end at `end`, and number `at` fits from `start`. Both are
 // in half seconds.
@@ -262,6 +263,7 @@ spec fn Mismatch.is_right(self, forecast: Forecast, steps: [Step]) -> Bool {
 }
 
 fn nearest_miss(forecast: Forecast, step: Step, pairs: [(Time, Time)]) -> NearMiss? {
+  proved require every pair in pairs { forecast.has_begun_by(pair.0) and pair.0 != pair.1 }
   claim if result is some(miss) {
     pairs.has((miss.end, miss.start))
       and miss.obstacle.is_first_after(forecast, miss.end, step.limit)
@@ -276,6 +278,7 @@ fn nearest_miss(forecast: Forecast, step: Step, pairs: [(Time, Time)]) -> NearMi
 }
 
 fn pause_obstacle(forecast: Forecast, previous: Step, miss: NearMiss) -> Obstacle? {
+  proved require forecast.has_begun_by(miss.end)
   proved require forecast.samples.last() is some(last) and miss.end < miss.start <= last.time
   claim match (previous.pause, result) {
     (some(pause), some(found)) => found.stops(forecast, miss.end, miss.start, pause.limit)
@@ -368,6 +371,7 @@ pub type Blocker = too_few_samples | misfits(List<Misfit>) | mismatch(Mismatch)
 
 // Returns none if nothing blocks the visit.
 pub fn find(forecast: Forecast, visit: Visit) -> Blocker? {
+  claim terminates
   claim (result is none) == is_workable(forecast, visit)
   claim (result is some(:too_few_samples)) == (forecast.samples.size < 2)
 

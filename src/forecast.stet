@@ -5,7 +5,7 @@ import ./times { Half, Seconds, Span, Time }
 pub type Speed = Decimal(3)
 
 // `wind` is none if the reading is missing.
-pub data Sample { time: Time, wind: Speed? }
+pub data Sample { time: Time, wind: Speed? } where (wind else 0) >= 0
 
 pub spec fn is_rising(samples: [Sample]) -> Bool {
   every i in 0..samples.size {
@@ -70,6 +70,10 @@ pub fn Forecast.add(edit self, sample: Sample) {
   if @samples.size % block_size == 0 {
     @block_peaks.push(highest_wind(@samples, @samples.size - block_size, @samples.size))
   }
+}
+
+pub fn Forecast.has_begun_by(self, time: Time) -> Bool {
+  not @samples.is_empty() and @samples[0].time <= time
 }
 
 // Whether the time from `from` to `to` includes any of a stretch, however little. Ending or

@@ -1,6 +1,8 @@
 // weather-window FORECAST VISIT [--max-gap LENGTH]
 //
 // Reads the two files, searches, and prints the report.
+must not panic
+
 import cli
 import csv
 import io
@@ -50,11 +52,8 @@ fn run(options: Options) -> Bool {
 
   openings = timetable.find_openings(forecast, visit)
   if openings.is_empty() {
-    found = blockers.find(forecast, visit)
-
     // The two searches agree, so a visit with no start always has a blocker.
-    prove found is not none
-    blocker = found else never
+    blocker = blockers.find(forecast, visit) else never
     io.with_stdout(print => print(report.blocker_text(zone, visit, blocker)))
     return false
   }

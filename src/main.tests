@@ -244,6 +244,23 @@ test "a step's name can't add a line to the report, or control the terminal" wit
   })
 }
 
+test "the earliest and latest times work with huge limits and lengths" with scenarios {
+  most = "9223372036854775.807"
+  header = "step,duration,wind_limit,pause_limit,max_pause"
+  with_tool(() => {
+    write_file("forecast", "time,wind\n0000-01-01T00:00:00Z,0\n9999-12-31T23:59:59Z,0\n")
+    write_file("visit", "{header}\nup,1s,{most},{most},36000y\ndown,1s,{most},,\n")
+    expect run_command("forecast visit --max-gap 36000y").stdout.contains(
+      "from 0000-01-01T00:00:00Z to 9999-12-31T23:59:57Z.\n"
+        + "Sample timetable, with a tightest margin of {most}:"
+    )
+
+    write_file("visit", "{header}\nup,36000y,1,,\n")
+    expect run_command("forecast visit --max-gap 36000y").stdout
+      .contains("ended by the end of the forecast at 9999-12-31T23:59:59Z.")
+  })
+}
+
 test "bad input is refused, with its file and line" with scenarios {
   with_tool(() => {
     expect run_command("forecast lost") == refusal("lost: no such file or folder")

@@ -50,7 +50,9 @@ pub fn read_duration(text: Str) -> Seconds? {
   Seconds.of(duration.seconds())
 }
 
-pub fn duration_text(length: Seconds) -> Text {
+pub fn duration_text(length: Int) -> Text {
+  require length > 0
+
   parts = [(length / 3600, "h"), (length / 60 % 60, "m"), (length % 60, "s")]
   parts.filter(part => part.0 > 0).map(((count, unit)) => "{count}{unit}").join("")
 }

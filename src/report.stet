@@ -21,6 +21,8 @@ fn period_row(zone: Zone, activity: Str, period: Period) -> List<Text> {
 }
 
 fn timetable_text(zone: Zone, steps: [Step], slots: [Slot]) -> Text {
+  proved require slots.size == steps.size
+
   var rows: List<List<Text>> = [["  step", "from", "to", "wind", "limit", "margin"]]
   for at, slot in slots {
     rows.push(period_row(zone, name_of(steps[at]), slot.work))
@@ -35,6 +37,8 @@ pub fn heading(range_count: Size) -> Text {
 }
 
 pub fn opening_text(zone: Zone, steps: [Step], opening: Opening) -> Text {
+  proved require opening.timetable.size == steps.size > 0
+
   first = zone.time_text(opening.starts.from)
   last = zone.time_text(opening.starts.to)
   starts = if first == last { "at exactly {first}" } else { "any time from {first} to {last}" }
@@ -57,12 +61,16 @@ fn obstacle_text(zone: Zone, obstacle: Obstacle) -> Text {
 }
 
 fn blocked_step_text(steps: [Step], at: Size) -> Text {
+  proved require at < steps.size
+
   step = steps[at]
   needs = "{duration_text(step.duration)} with wind of at most {speed_text(step.limit)}"
   "\nStep {at + 1}, {name_of(step)}, is blocked. It needs {needs}.\n"
 }
 
 fn misfit_text(zone: Zone, steps: [Step], misfit: Misfit) -> Text {
+  proved require misfit.at < steps.size
+
   var text = blocked_step_text(steps, misfit.at)
   if misfit.longest is some((window, obstacle)) {
     text += "  Its longest window is {duration_text(window.length())}, {span_text(zone, window)}.\n"
@@ -111,6 +119,8 @@ fn wait_text(zone: Zone, previous: Step, miss: NearMiss, pause_obstacle: Obstacl
 }
 
 fn mismatch_text(zone: Zone, steps: [Step], mismatch: Mismatch) -> Text {
+  proved require 1 <= mismatch.at < steps.size
+
   previous = steps[mismatch.at - 1]
   blocked = steps[mismatch.at]
   var text = blocked_step_text(steps, mismatch.at)
@@ -125,6 +135,12 @@ fn mismatch_text(zone: Zone, steps: [Step], mismatch: Mismatch) -> Text {
 }
 
 pub fn blocker_text(zone: Zone, steps: [Step], blocker: Blocker) -> Text {
+  proved require match blocker {
+    :too_few_samples => true
+    :misfits(misfits) => every misfit in misfits { misfit.at < steps.size }
+    :mismatch(mismatch) => 1 <= mismatch.at < steps.size
+  }
+
   "No workable start times.\n" + match blocker {
     :too_few_samples => "\nThe forecast has fewer than two samples, so it covers no time.\n"
     :misfits(misfits) => misfits.map(misfit => misfit_text(zone, steps, misfit)).join("")

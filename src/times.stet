@@ -1,15 +1,17 @@
 // Times, spans of time, and sets of times. The search works on whole spans, so it never has to try
 // start times one by one.
 
-// Seconds since the start of 1970, in UTC.
-pub type Time = Int
+// Seconds since the start of 1970, in UTC. A timestamp's year is from 0 to 9999.
+pub type Time = Int where -62_167_219_200 <= it <= last_time
+
+const last_time = 253_402_300_799
 
 // A time in half seconds, so `2 * time` is the same moment as a Time. Only claims use it. In whole
 // seconds, they couldn't tell one span from two that are a second apart.
 pub type Half = i128
 
-// A length of time.
-pub type Seconds = Int where it > 0
+// A length of time, which is no more than a Duration can hold.
+pub type Seconds = Int where 0 < it <= 1_152_921_504_606
 
 // All the times from `from` to `to`, including both.
 pub data Span { from: Time, to: Time } where from <= to
@@ -65,10 +67,15 @@ pub fn TimeSet.including(self, more: [Span]) -> TimeSet {
 }
 
 pub fn TimeSet.later_by(self, length: Seconds) -> TimeSet {
+  proved require every time: Half {
+    if covers(@spans, time) { time + 2 * length <= 2 * last_time }
+  }
+
   claim every time: Half {
     covers(result.spans, time) == covers(@spans, time - 2 * length)
   }
 
+  prove every span in @spans { covers(@spans, 2 * span.to) }
   TimeSet { spans: @spans.map(span => Span { from: span.from + length, to: span.to + length }) }
 }
 

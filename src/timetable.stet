@@ -6,7 +6,7 @@ import ./times { Half, Span, Time, TimeSet, covers }
 import ./visit { Step, Visit, can_finish }
 
 // A time of working or pausing, with the limit that applies and the highest reading that counts.
-pub data Period { from: Time, to: Time, limit: Speed, peak: Speed }
+pub data Period { from: Time, to: Time, limit: Speed, peak: Speed } where 0 <= peak <= limit
 
 // One step, and the pause that's taken after it.
 pub data Slot { work: Period, pause: Period? }
@@ -126,6 +126,8 @@ fn timetable_from(forecast: Forecast, visit: Visit, starts: [TimeSet], start: Ti
 }
 
 pub fn find_openings(forecast: Forecast, visit: Visit) -> List<Opening> {
+  claim terminates
+
   // The ranges hold all the workable starts, and nothing else.
   claim every start: Half {
     (any opening in result { opening.starts.holds(start) }) == can_finish(forecast, visit, 0, start)
