@@ -112,16 +112,34 @@ fn misfit(forecast: Forecast, steps: [Step], at: Size) -> Misfit? {
   }
 }
 
+// Returns the times in `ready` from which `step` can be done without leaving `window`.
+fn starts_inside(window: Span, step: Step, ready: TimeSet) -> List<Span> {
+  claim every start: Half {
+    end = start + 2 * step.duration
+    covers(result, start)
+      == (window.holds(start) and window.holds(end) and covers(ready.spans, start))
+  }
+
+  if window.length() < step.duration { return [] }
+  ready.inside(Span { from: window.from, to: window.to - step.duration })
+}
+
 // Returns the times when `step` can begin, if it has to be one of `ready`.
 fn starts_among(forecast: Forecast, step: Step, ready: TimeSet) -> TimeSet {
   claim every start: Half {
     covers(result.spans, start) == (step.can_start(forecast, start) and covers(ready.spans, start))
   }
 
-  TimeSet.of(forecast.windows(step.limit).flat_map(window => {
-    if window.length() < step.duration { return [] }
-    ready.inside(Span { from: window.from, to: window.to - step.duration })
-  }))
+  windows = forecast.windows(step.limit)
+  starts = windows.flat_map(window => starts_inside(window, step, ready))
+
+  // Each start comes from one window, so what `starts_inside` claims applies to it.
+  prove every start: Half {
+    covers(starts, start)
+      == any window in windows { covers(starts_inside(window, step, ready), start) }
+  }
+
+  TimeSet.of(starts)
 }
 
 // Returns the times when `step` can begin, if nothing has to come before it.
@@ -173,6 +191,12 @@ fn ready_after(forecast: Forecast, step: Step, ends: TimeSet) -> TimeSet {
   pause = step.pause else return ends
   windows = forecast.windows(pause.limit)
   waits = windows.flat_map(window => waits_inside(window, pause, ends))
+
+  // Each wait comes from one window, so what `waits_inside` claims applies to it.
+  prove every next: Half {
+    covers(waits, next) == any window in windows { covers(waits_inside(window, pause, ends), next) }
+  }
+
   prove every end: Half, next: Half {
     if next != end and step.can_wait(forecast, end, next) and covers(ends.spans, end) {
       covers(waits, next)

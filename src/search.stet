@@ -45,6 +45,13 @@ fn ends_before(forecast: Forecast, step: Step, next_starts: TimeSet) -> TimeSet 
   pause = step.pause else return next_starts
   windows = forecast.windows(pause.limit)
   waits = windows.flat_map(window => waits_inside(window, pause, next_starts))
+
+  // Each wait comes from one window, so what `waits_inside` claims applies to it.
+  prove every end: Half {
+    covers(waits, end)
+      == any window in windows { covers(waits_inside(window, pause, next_starts), end) }
+  }
+
   prove every end: Half, next: Half {
     if next != end and step.can_wait(forecast, end, next) and covers(next_starts.spans, next) {
       covers(waits, end)
@@ -78,6 +85,23 @@ fn ends_before(forecast: Forecast, step: Step, next_starts: TimeSet) -> TimeSet 
   next_starts.including(waits)
 }
 
+// Returns the times from which `step` ends at one of `ends` without leaving `window`.
+fn starts_inside(window: Span, step: Step, ends: TimeSet) -> List<Span> {
+  claim every start: Half {
+    end = start + 2 * step.duration
+    covers(result, start) == (window.holds(start) and window.holds(end) and covers(ends.spans, end))
+  }
+
+  if window.length() < step.duration { return [] }
+  inside = ends.inside(Span { from: window.from + step.duration, to: window.to })
+  starts = inside.map(end => Span { from: end.from - step.duration, to: end.to - step.duration })
+  prove every start: Half {
+    covers(starts, start) == covers(inside, start + 2 * step.duration)
+  }
+
+  starts
+}
+
 // Returns the times when `step` can begin, if it has to end at one of `ends`.
 fn starts_ending_in(forecast: Forecast, step: Step, ends: TimeSet) -> TimeSet {
   claim every start: Half {
@@ -85,12 +109,16 @@ fn starts_ending_in(forecast: Forecast, step: Step, ends: TimeSet) -> TimeSet {
       == (step.can_start(forecast, start) and covers(ends.spans, start + 2 * step.duration))
   }
 
-  TimeSet.of(forecast.windows(step.limit).flat_map(window => {
-    if window.length() < step.duration { return [] }
-    ends.inside(Span { from: window.from + step.duration, to: window.to }).map(end => {
-      Span { from: end.from - step.duration, to: end.to - step.duration }
-    })
-  }))
+  windows = forecast.windows(step.limit)
+  starts = windows.flat_map(window => starts_inside(window, step, ends))
+
+  // Each start comes from one window, so what `starts_inside` claims applies to it.
+  prove every start: Half {
+    covers(starts, start)
+      == any window in windows { covers(starts_inside(window, step, ends), start) }
+  }
+
+  TimeSet.of(starts)
 }
 
 // For each step, returns the times when it can begin and all the later steps can follow it.
