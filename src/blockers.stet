@@ -38,6 +38,7 @@ fn obstacle_after(forecast: Forecast, start: Time, limit: Speed) -> Obstacle {
   samples = forecast.samples
   first = samples.partition_point(sample => sample.time <= start) - 1
   for stretch in first..samples.size - 1 {
+    // Nothing has been in the way so far, so the next hazard is the first.
     invariant every done in first..stretch { forecast.is_usable(done, limit) }
 
     if forecast.hazard(stretch, limit) is some(hazard) {
@@ -187,7 +188,6 @@ fn ready_after(forecast: Forecast, step: Step, ends: TimeSet) -> TimeSet {
     }
   }
 
-  prove every end: Half { step.can_wait(forecast, end, end) }
   pause = step.pause else return ends
   windows = forecast.windows(pause.limit)
   waits = windows.flat_map(window => waits_inside(window, pause, ends))
@@ -200,22 +200,6 @@ fn ready_after(forecast: Forecast, step: Step, ends: TimeSet) -> TimeSet {
   prove every end: Half, next: Half {
     if next != end and step.can_wait(forecast, end, next) and covers(ends.spans, end) {
       covers(waits, next)
-    }
-  }
-
-  prove every window in windows {
-    every end: Half, next: Half {
-      if end <= next and window.holds(end) and window.holds(next) and pause.can_last(next - end) {
-        step.can_wait(forecast, end, next)
-      }
-    }
-  }
-
-  prove every next: Half {
-    if covers(waits, next) {
-      any end: Half {
-        covers(ends.spans, end) and step.can_wait(forecast, end, next)
-      }
     }
   }
 

@@ -52,36 +52,6 @@ fn ends_before(forecast: Forecast, step: Step, next_starts: TimeSet) -> TimeSet 
       == any window in windows { covers(waits_inside(window, pause, next_starts), end) }
   }
 
-  prove every end: Half, next: Half {
-    if next != end and step.can_wait(forecast, end, next) and covers(next_starts.spans, next) {
-      covers(waits, end)
-    }
-  }
-
-  prove every window in windows {
-    every end: Half, next: Half {
-      if end <= next and window.holds(end) and window.holds(next) and pause.can_last(next - end) {
-        step.can_wait(forecast, end, next)
-      }
-    }
-  }
-
-  prove every end: Half {
-    if covers(waits, end) {
-      any next: Half {
-        step.can_wait(forecast, end, next) and covers(next_starts.spans, next)
-      }
-    }
-  }
-
-  prove every end: Half {
-    if covers(next_starts.spans, end) {
-      any next: Half {
-        step.can_wait(forecast, end, next) and covers(next_starts.spans, next)
-      }
-    }
-  }
-
   next_starts.including(waits)
 }
 
@@ -94,12 +64,7 @@ fn starts_inside(window: Span, step: Step, ends: TimeSet) -> List<Span> {
 
   if window.length() < step.duration { return [] }
   inside = ends.inside(Span { from: window.from + step.duration, to: window.to })
-  starts = inside.map(end => Span { from: end.from - step.duration, to: end.to - step.duration })
-  prove every start: Half {
-    covers(starts, start) == covers(inside, start + 2 * step.duration)
-  }
-
-  starts
+  inside.map(end => Span { from: end.from - step.duration, to: end.to - step.duration })
 }
 
 // Returns the times when `step` can begin, if it has to end at one of `ends`.

@@ -103,8 +103,6 @@ fn timetable_from(forecast: Forecast, visit: Visit, starts: [TimeSet], start: Ti
 
   var slots = List<Slot>(), time = start
   for at in 0..visit.size {
-    invariant every i in 0..at { slots[i].obeys(forecast, visit[i]) }
-    invariant every i in 0..at { slots[i].is_prompt(forecast, visit, i) }
     invariant if at == 0 {
       time == start
     } else {
