@@ -120,6 +120,7 @@ test "a gap may be as long as --max-gap, which is an hour unless it's given" wit
     expect run_command("forecast visit --max-gap 59m59s").exit_code == 1
     write_file("forecast", forecast_file.replace("T10:00:00", "T10:00:01"))
     expect run_command("forecast visit").exit_code == 1
+    expect run_command("forecast visit --max-gap 1h0.9s").exit_code == 1
     expect run_command("forecast visit --max-gap 1h1s").exit_code == 0
   })
 }
@@ -144,6 +145,28 @@ test "every step that fits nowhere is named, with what's in its way" with scenar
   with_tool(() => {
     write_file("forecast", forecast_file.replace("10.5", ""))
     write_file("visit", visit_file.replace(",12,", ",7,").replace("1h,", "1h1s,"))
+    expect run_command("forecast visit") == blocked(expected)
+  })
+}
+
+test "a later step that fits nowhere is named alone, with even a second's loss" with scenarios {
+  forecast = """
+    time,wind
+    2027-01-07T05:59:59Z,9
+    2027-01-07T06:00:00Z,5
+    2027-01-07T07:00:00Z,5
+    2027-01-07T09:00:00Z,5
+    """
+  expected = """
+    Step 3, lift, is blocked. It needs 2h with wind of at most 8.
+      Its longest window is 1h, from 2027-01-07T06:00:00Z to 2027-01-07T07:00:00Z.
+      That window is ended by an overlong gap from 2027-01-07T07:00:00Z to 2027-01-07T09:00:00Z (see --max-gap).
+      It loses 1s of the forecast to high wind.
+      It loses 2h of the forecast to overlong gaps (see --max-gap).
+    """
+  with_tool(() => {
+    write_file("forecast", forecast)
+    write_file("visit", "step,duration,wind_limit\nclimb,9m,12\nrig,9m,11\nlift,2h,8\ndown,9m,12\n")
     expect run_command("forecast visit") == blocked(expected)
   })
 }
@@ -233,6 +256,36 @@ test "a later step that can't follow is explained by the step just before it" wi
     """
   with_tool(() => {
     write_file("visit", visit)
+    expect run_command("forecast visit") == blocked(expected)
+  })
+}
+
+test "a miss on just one side is reported by itself" with scenarios {
+  early = """
+    Nearest miss with the crew too early: climb ends at 2027-01-07T08:00:00Z.
+        From then, lift would run into wind of up to 20 from 2027-01-07T08:00:00Z to 2027-01-07T09:00:00Z.
+        It would have to begin 2h later, at 2027-01-07T10:00:00Z.
+        No pause is allowed after climb.
+    """
+  late = """
+    Nearest miss with the crew too late: climb ends at 2027-01-07T08:00:00Z.
+        From then, lift would run into the end of the forecast at 2027-01-07T08:00:00Z.
+        It would have to begin 2h earlier, at 2027-01-07T06:00:00Z.
+    """
+  (winds, miss) = each(("10 10 10 20 5 5", early), ("5 5 10", late))
+  var forecast = "time,wind\n"
+  for at, wind in winds.words().list() {
+    forecast += "2027-01-07T{(6 + at).zero_pad(2)}:00:00Z,{wind}\n"
+  }
+
+  expected = """
+    Step 2, lift, is blocked. It needs 1h with wind of at most 8.
+      It fits on its own, but never after the steps before it.
+      {miss}
+    """
+  with_tool(() => {
+    write_file("forecast", forecast)
+    write_file("visit", "step,duration,wind_limit\nclimb,2h,12\nlift,1h,8\n")
     expect run_command("forecast visit") == blocked(expected)
   })
 }

@@ -75,11 +75,15 @@ test "a time needs an offset, and a whole second" {
   expect read_time(each("1970-01-01T00:00:05", "1970-01-01T00:00:05.5Z", "soon")) is none
 }
 
-test "times are written by the forecast's clock, through a change to summer time" {
+test "times are written by the forecast's clock, through a change to summer time and back" {
   var zone = Zone.new()
   winter = read_time("2027-03-28T01:00:00+01:00") else panic("that's a time")
   zone.note(winter)
   zone.note(read_time("2027-03-28T03:00:00+02:00") else panic("that's a time"))
+  autumn = read_time("2027-10-31T02:00:00+01:00") else panic("that's a time")
+  zone.note(autumn)
   expect zone.time_text(winter.time + 1800) == "2027-03-28T01:30:00+01:00"
   expect zone.time_text(winter.time + 3600) == "2027-03-28T03:00:00+02:00"
+  expect zone.time_text(autumn.time - 1) == "2027-10-31T02:59:59+02:00"
+  expect zone.time_text(autumn.time) == "2027-10-31T02:00:00+01:00"
 }
