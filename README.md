@@ -66,19 +66,39 @@ Both ends of a range are workable. Its timetable is for its first start. There, 
 reading at either end of any stretch that's touched, and `margin` is the limit less that.
 
 ## What's proved
-For any forecast and visit, once they've been read, and whenever the search returns:
-- The ranges hold every workable start, to the second, and no other.
+These proofs begin once the forecast and the visit have been read, and stop before the results are
+put into words. They cover any forecast and visit, and every start and pause to the half second.
+
+If there's a workable start:
+- The ranges hold every workable start, and no other. They're in order and don't overlap, and none
+  is split in two, since a start half a second outside a range doesn't work.
 - Each timetable has every step in order and at full length, and pauses only where, and for as long
-  as, the visit allows.
+  as, the visit allows. With a shorter pause, the later steps couldn't be done.
 - In each second of a timetable, the crew is between two readings that are close enough together,
   and within the limit for what it's doing.
 - A timetable's winds are the highest readings that count, and its tightest margin is the least that
   any of its steps or pauses has to spare.
 
+If there's none:
+- Something is always found to blame, and never for a visit that's workable.
+- Unless the forecast has fewer than two samples, the steps that fit nowhere are all named, and no
+  others. If each fits on its own, the first that can't follow the earlier ones is named.
+- A step's longest window is safe for it, and no safe time is longer.
+- A nearest miss is a time when the step before can really end, and one when the blocked step fits.
+  No miss on that side is nearer, and a side is left out only if it has no miss.
+- If the crew is too early and may pause, the pause would run into something or last too long.
+- What ends a window, or what a step or a pause would run into, is in the forecast and is the first
+  thing in its way. "Wind of up to" is the higher of that stretch's two readings.
+
+One proof covers the whole program, including reading and printing: no input makes it panic, as an
+overflow or a bad index would. It can still run out of memory. The two searches, for starts and for
+what's to blame, are also proved to end.
+
 ## What's only tested
-- Reading the files and wording the report, including the times and numbers as they're printed.
-- That the ranges are also right between whole seconds, against a slow model that tries every half
-  second.
-- What blocks a visit, against the same model.
-- That the program finishes without a crash. Overflow and indexes are checked as it runs. A year of
-  samples at one a minute, with a visit of a few steps, takes about a second.
+- Reading the options and the files, including that a mistake is refused.
+- The report's words, times and numbers, and the exit codes. Reports of workable starts are compared
+  word for word with a slow model's, on generated files. Those of blocked visits have examples.
+- How much of the forecast a step loses to each cause, against the same model.
+- Speed. A year of samples at one a minute, with a visit of a few steps, takes about a second.
+
+No rule depends on the program checking its own answer as it runs.
