@@ -73,7 +73,7 @@ If there's a workable start:
 - The ranges hold every workable start, and no other. They're in order and don't overlap, and none
   is split in two, since a start half a second outside a range doesn't work.
 - Each timetable has every step in order and at full length, and pauses only where, and for as long
-  as, the visit allows. With a shorter pause, the later steps couldn't be done.
+  as, the visit allows. If a pause ended any sooner, the later steps couldn't be done.
 - In each second of a timetable, the crew is between two readings that are close enough together,
   and within the limit for what it's doing.
 - A timetable's winds are the highest readings that count, and its tightest margin is the least that
