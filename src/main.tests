@@ -333,6 +333,22 @@ test "bad input is refused, with its file and line" with scenarios {
   })
 }
 
+test "ditto marks in a forecast's notes don't hide a storm" with scenarios {
+  forecast = """
+    time,wind,source
+    2027-01-07T05:30:00Z,5,mast
+    2027-01-07T06:00:00Z,5,"
+    2027-01-07T06:30:00Z,25,"
+    2027-01-07T07:00:00Z,5,model
+    """
+  with_tool(() => {
+    write_file("forecast", forecast)
+    write_file("visit", "step,duration,wind_limit\nlift,1h,8\n")
+    expect run_command("forecast visit")
+      == refusal("forecast: line 3: a quote runs on into what looks like another row")
+  })
+}
+
 test "a damaged file gets a report or a refusal" (in_visit: Bool, position: u16, new_byte: u8?)
     with scenarios {
   var bytes = copy (if in_visit { visit_file } else { forecast_file }).bytes
