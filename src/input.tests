@@ -90,6 +90,73 @@ test "nonsense is refused in every cell that holds a number or a time" {
   }
 }
 
+// Every way to put a stray quote in a row: before a cell's text, after it, or in its place.
+fn with_stray_quote(row: Str) -> List<Text> {
+  cells: List<Text> = row.split(',').map(cell_text => "{cell_text}")
+  var rows = List<Text>()
+  for at, text in cells {
+    for marked in ["\"{text}", "{text}\"", "\""] {
+      rows.push((cells[..at] + [marked] + cells[at + 1..]).join(","))
+    }
+  }
+
+  rows
+}
+
+// Every way to put a stray quote in each of two lines.
+fn with_stray_quotes(lines: [Str], line_end: Str) -> List<Text> {
+  var files = List<Text>()
+  for second in 0..lines.size {
+    for first in 0..second {
+      for opened in with_stray_quote(lines[first]) {
+        for closed in with_stray_quote(lines[second]) {
+          var marked: List<Text> = lines.map(line => "{line}")
+          marked[first] = opened
+          marked[second] = closed
+          files.push(marked.join(line_end))
+        }
+      }
+    }
+  }
+
+  files
+}
+
+test "wherever stray quotes are, a forecast keeps every sample or is refused" {
+  lines: [Str] = [
+    "site,time,note,wind,source",
+    "a,1970-01-01T00:00:00Z,b,5,c",
+    "a,1970-01-01T00:10:00Z,b,25,c",
+    "a,1970-01-01T00:20:00Z,,,",
+    "a,1970-01-01T00:30:00Z,b,6,c",
+  ]
+  samples = read_forecast(lines.join("\n"), 3600).0.samples
+  expect samples.size == 4
+  for file in with_stray_quotes(lines, each("\n", "\r\n", "\n\n")) {
+    (forecast, _) = read_forecast(file, 3600) catch _ { continue }
+    expect forecast.samples == samples
+  }
+}
+
+test "wherever stray quotes are, a visit keeps every step or is refused" {
+  lines: [Str] = each(
+    ["step,duration,wind_limit", "climb,45m,12", "lift,1h,8", "descend,30m,11"],
+    ["duration,step,wind_limit", "45m,climb,12", "1h,lift,8", "30m,descend,11"],
+    ["duration,wind_limit,step", "45m,12,climb", "1h,8,lift", "30m,11,descend"],
+  )
+  expect read_visit(lines.join("\n")).size == 3
+  for file in with_stray_quotes(lines, each("\n", "\r\n", "\n\n")) {
+    steps = read_visit(file) catch _ { continue }
+    expect steps.map(step => (step.duration, step.limit)) == [(2700, 12), (3600, 8), (1800, 11)]
+  }
+}
+
+test "a note may have commas, quotes and several lines" {
+  note = "\"Gusty, cold, and wet.\nIce of 2\"\", or\nmore.\""
+  expect read_forecast(with_cell(forecast_file, 3, 0, note), 3600).0.samples
+    == read_forecast(forecast_file, 3600).0.samples
+}
+
 test "a visit has no missing readings, so NA is a mistake there" {
   expect read_visit(with_cell(visit_file, 2, each(1..=4), "NA")) fails Mistake { line: 2, .. }
 }
