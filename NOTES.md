@@ -35,6 +35,8 @@
   workable start.
 - Column names ignore case, and spaces around a cell are dropped. An unknown column in a visit is
   refused, since it may be a misspelled `max_pause`.
+- A quoted cell may have several lines. But it's refused if a part of it, between commas or line
+  breaks, is a time in a forecast or a duration in a visit, since stray quotes may have swallowed a row.
 - The report writes each time with the offset of the last sample that isn't after it.
 - The clock is never read, so starts in the past are listed if the forecast covers them.
 - With no workable start, every step that fits nowhere on its own is named. If each of them fits, the

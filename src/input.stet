@@ -15,8 +15,31 @@ table Kind | description: Str {
   duration | "a positive length of time in whole seconds, such as 45m or 1h30m"
 }
 
-fn open(text: Str, required: [Str]) -> csv.Reader {
+// What every row of a file has: a sample has a time, and a step has a duration.
+type RowMark = time | duration
+
+fn RowMark.matches(self, text: Str) -> Bool {
+  match self {
+    :time => notation.read_time(text) is not none
+    :duration => notation.read_duration(text) is not none
+  }
+}
+
+const cell_ends = ascii_set(",\n")
+
+// Two stray quotes, such as ditto marks, make one cell of all that's between them. That's valid
+// CSV, but the rows in it would be lost.
+fn refuse_hidden_rows(cells: [Text], line: Int, mark: RowMark) {
+  for text in cells {
+    if text.has('\n') and text.split_in(cell_ends).any(part => mark.matches(part.trim())) {
+      fail Mistake { line, message: "a quote runs on into what looks like another row" }
+    }
+  }
+}
+
+fn open(text: Str, required: [Str], mark: RowMark) -> csv.Reader {
   var rows = csv.named_reader(text, ',')
+  refuse_hidden_rows(rows.names, rows.line, mark)
   rows.rename_columns(name => name.trim().lower_ascii())
   for name in required {
     if not rows.names.has(name) {
@@ -25,6 +48,13 @@ fn open(text: Str, required: [Str]) -> csv.Reader {
   }
 
   rows
+}
+
+// Moves to the next row, and returns false if there's none.
+fn next_row(edit rows: csv.Reader, mark: RowMark) -> Bool {
+  if not rows.next() { return false }
+  refuse_hidden_rows(rows.row, rows.line, mark)
+  true
 }
 
 // A column that's left out is the same as one with empty cells.
@@ -52,8 +82,9 @@ fn wind_in(rows: csv.Reader) -> Speed? {
 }
 
 pub fn read_forecast(text: Str, max_gap: Seconds) -> (Forecast, Zone) {
-  var rows = open(text, ["time", "wind"]), forecast = Forecast.new(max_gap), zone = Zone.new()
-  while rows.next() {
+  var rows = open(text, ["time", "wind"], :time)
+  var forecast = Forecast.new(max_gap), zone = Zone.new()
+  while next_row(edit rows, :time) {
     local = notation.read_time(cell(rows, "time")) else fail misfit(rows, "time", :time)
     sample = Sample { time: local.time, wind: wind_in(rows) }
     forecast.add(sample) catch _ {
@@ -84,7 +115,7 @@ fn pause_in(rows: csv.Reader) -> Pause? {
 const visit_columns: [Str] = ["step", "duration", "wind_limit", "pause_limit", "max_pause"]
 
 pub fn read_visit(text: Str) -> Visit {
-  var rows = open(text, visit_columns[..3]), steps = List<Step>()
+  var rows = open(text, visit_columns[..3], :duration), steps = List<Step>()
 
   // If a misspelled max_pause were skipped, every pause could go on without end.
   if rows.names.first_where(name => not visit_columns.has(name)) is some(name) {
@@ -92,7 +123,7 @@ pub fn read_visit(text: Str) -> Visit {
     fail Mistake { line: 1, message: "the column \"{name}\" isn't one of {known}" }
   }
 
-  while rows.next() {
+  while next_row(edit rows, :duration) {
     name = cell(rows, "step")
     if name == "" {
       fail Mistake { line: rows.line, message: "the step has no name" }

@@ -122,7 +122,7 @@ fn with_stray_quotes(lines: [Str], line_end: Str) -> List<Text> {
   files
 }
 
-test "wherever stray quotes are, a forecast keeps every sample or is refused" {
+test "wherever stray quotes are, a forecast is refused, and never loses a sample" {
   lines: [Str] = [
     "site,time,note,wind,source",
     "a,1970-01-01T00:00:00Z,b,5,c",
@@ -130,15 +130,13 @@ test "wherever stray quotes are, a forecast keeps every sample or is refused" {
     "a,1970-01-01T00:20:00Z,,,",
     "a,1970-01-01T00:30:00Z,b,6,c",
   ]
-  samples = read_forecast(lines.join("\n"), 3600).0.samples
-  expect samples.size == 4
+  expect read_forecast(lines.join("\n"), 3600).0.samples.size == 4
   for file in with_stray_quotes(lines, each("\n", "\r\n", "\n\n")) {
-    (forecast, _) = read_forecast(file, 3600) catch _ { continue }
-    expect forecast.samples == samples
+    expect read_forecast(file, 3600) fails _
   }
 }
 
-test "wherever stray quotes are, a visit keeps every step or is refused" {
+test "wherever stray quotes are, a visit is refused, and never loses a step" {
   lines: [Str] = each(
     ["step,duration,wind_limit", "climb,45m,12", "lift,1h,8", "descend,30m,11"],
     ["duration,step,wind_limit", "45m,climb,12", "1h,lift,8", "30m,descend,11"],
@@ -146,8 +144,7 @@ test "wherever stray quotes are, a visit keeps every step or is refused" {
   )
   expect read_visit(lines.join("\n")).size == 3
   for file in with_stray_quotes(lines, each("\n", "\r\n", "\n\n")) {
-    steps = read_visit(file) catch _ { continue }
-    expect steps.map(step => (step.duration, step.limit)) == [(2700, 12), (3600, 8), (1800, 11)]
+    expect read_visit(file) fails _
   }
 }
 
