@@ -349,6 +349,21 @@ test "ditto marks in a forecast's notes don't hide a storm" with scenarios {
   })
 }
 
+test "a forecast that a script wrote with exponents is read" with scenarios {
+  forecast = """
+    time,wind
+    2027-01-07T06:00:00Z,1e-05
+    2027-01-07T07:00:00Z,7.099999999999999645e+00
+    """
+  with_tool(() => {
+    write_file("forecast", forecast)
+    write_file("visit", "step,duration,wind_limit\nlift,1h,8\n")
+    result = run_command("forecast visit")
+    expect result.stderr == ""
+    expect result.stdout.contains("with a tightest margin of 0.9:")
+  })
+}
+
 test "a damaged file gets a report or a refusal" (in_visit: Bool, position: u16, new_byte: u8?)
     with scenarios {
   var bytes = copy (if in_visit { visit_file } else { forecast_file }).bytes
