@@ -25,6 +25,18 @@ test "a long reading is rounded up, to the next thousandth" (thousandths: u32, z
   expect read_limit("{exact}1") is none
 }
 
+test "a reading's value doesn't depend on how it's written" (count: u32, places: u8, shift: u8) {
+  // The reading is count / 10^scale, and is written with `moved` digits after its point.
+  scale = Int(places) % 16
+  moved = Int(shift) % 25
+  padded = Int(count).zero_pad(25)
+  exponent = moved - scale
+  text = "{padded.first_bytes(25 - moved)}.{padded.last_bytes(moved)}"
+    + each("e{exponent}", "E{if exponent < 0 { "-" } else { "+" }}{exponent.abs().zero_pad(2)}")
+  expect read_wind(text) == Speed.units((1000 * Int(count)).ceil_div(10.pow(scale)))
+  expect read_wind("-{text}") == if count == 0 { some(Speed.units(0)) } else { none }
+}
+
 test read_limit {
   "0"      => 0
   "12.5"   => 12.5
