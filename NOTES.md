@@ -28,8 +28,8 @@
   than six decimal places, or with both a fraction and a unit under a second.
 - A leap second, 23:59:60 UTC on June 30 or December 31, is read as the second after it.
 - A limit has at most three decimal places. A reading with more is rounded up, which never changes
-  whether it's within a limit, and may understate a margin by less than 0.001. A reading that has
-  an exponent is refused if it would need rounding.
+  whether it's within a limit, and may understate a margin by less than 0.001. Either may have an
+  exponent, as in `1.5e1`.
 - `NA`, `N/A`, `NaN` and `null`, in any case, are missing readings too. A negative one is refused.
 - A forecast with a repeated or out-of-order time is refused. One with fewer than two samples has no
   workable start.

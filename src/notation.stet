@@ -1,4 +1,5 @@
 // How speeds, durations and times are written, both in the files and in the report.
+import decimal
 import time
 import ./forecast { Speed }
 import ./times { Seconds, Time }
@@ -14,9 +15,14 @@ pub fn read_limit(text: Str) -> Speed? {
 pub fn read_wind(text: Str) -> Speed? {
   if read_limit(text) is some(exact) { return exact }
 
-  (whole, some(places)) = text.cut('.') else return none
-  if whole.starts_with("-") or not places.bytes.all(byte => byte.is_digit()) { return none }
-  rounded_down = try read_limit("{whole}.{places.first_bytes(3)}")
+  written = try decimal.split(text)
+  (figures, last_power) = written.significant()
+  extra_places = -last_power - 3
+  if written.is_negative or extra_places <= 0 { return none }
+
+  // The last figure is never a zero, so what's dropped is always more than nothing.
+  thousandths = figures.first_bytes(max(figures.size - extra_places, 0))
+  rounded_down = try read_limit("0{thousandths}e-3")
   rounded_down.checked_add(0.001)
 }
 

@@ -1,19 +1,23 @@
 test read_wind {
-  "7"                     => 7
-  "7.25"                  => 7.25
-  "7.2500000"             => 7.25
-  "7.2500001"             => 7.251
-  "7.9999"                => 8
-  "0.0001"                => 0.001
-  "-0.0001"               => none
-  "-999"                  => none
-  "7.1234e2"              => 712.34
-  "7.123456e1"            => none
-  "1e999"                 => none
-  "9223372036854775.8071" => none
-  "7,5"                   => none
-  "."                     => none
-  ""                      => none
+  "7"                      => 7
+  "7.25"                   => 7.25
+  "7.2500000"              => 7.25
+  "7.2500001"              => 7.251
+  "7.9999"                 => 8
+  "0.0001"                 => 0.001
+  "-0.0001"                => none
+  "-999"                   => none
+  "7.1234e2"               => 712.34
+  "7.123456e1"             => 71.235
+  "5e-324"                 => 0.001
+  "1e-9999999999999999999" => 0.001
+  "-1e-5"                  => none
+  "1e-"                    => none
+  "1e999"                  => none
+  "9223372036854775.8071"  => none
+  "7,5"                    => none
+  "."                      => none
+  ""                       => none
 }
 
 test "a long reading is rounded up, to the next thousandth" (thousandths: u32, zeros: u8) {
