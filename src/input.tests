@@ -171,6 +171,11 @@ test "a column that's named twice is refused, since either might be meant" {
   ) fails csv.ParseError { line: 1, .. }
 }
 
+test "a forecast may have a quality flag beside each of its readings" {
+  forecast = "time,wind,quality,gust,quality\n1970-01-01T00:00:00Z,7.5,good,9,poor\n"
+  expect read_forecast(forecast, 3600).0.samples == [Sample { time: 0, wind: 7.5 }]
+}
+
 test "a row with a cell too few is refused, since it may have lost its max_pause" {
   expect read_visit(visit_file.replace("15,2h", "15")) fails csv.ParseError { line: 2, .. }
 }
