@@ -176,6 +176,29 @@ test "a forecast may have a quality flag beside each of its readings" {
   expect read_forecast(forecast, 3600).0.samples == [Sample { time: 0, wind: 7.5 }]
 }
 
+test "other columns never change a forecast, whatever they're called" (extras: List<(u8, u8)>) {
+  names: [Str] = ["quality", "Quality", " quality ", "", "gust", "wind_dir", "step", "7"]
+  var header: List<Text> = ["time", "wind"], row: List<Text> = ["1970-01-01T00:00:00Z", "7.5"]
+  for (name, position) in extras {
+    at = Int(position) % (header.size + 1)
+    header.insert(at, names[Int(name) % names.size])
+    row.insert(at, "{position}")
+  }
+
+  expect read_forecast("{header.join(",")}\n{row.join(",")}", 3600).0.samples
+    == [Sample { time: 0, wind: 7.5 }]
+}
+
+test "no column that's read can be named twice" {
+  expect read_forecast("time,wind,{each("time", "wind", "Time ")}", 3600) fails csv.ParseError {
+    kind: :duplicate_column,
+    ..,
+  }
+
+  visit = "{visit_columns.join(",")},{each(visit_columns)}\nclimb,45m,12,15,2h,1"
+  expect read_visit(visit) fails csv.ParseError { kind: :duplicate_column, .. }
+}
+
 test "a row with a cell too few is refused, since it may have lost its max_pause" {
   expect read_visit(visit_file.replace("15,2h", "15")) fails csv.ParseError { line: 2, .. }
 }
