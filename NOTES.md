@@ -34,7 +34,7 @@
 - A forecast with a repeated or out-of-order time is refused. One with fewer than two samples has no
   workable start.
 - Column names ignore case, and spaces around a cell are dropped. An unknown column in a visit is
-  refused, since it may be a misspelled `max_pause`.
+  refused, since it may be a misspelled `max_pause`. So is a second column with a name that's read.
 - A quoted cell may have several lines. But it's refused if a part of it, between commas or line
   breaks, is a time in a forecast or a duration in a visit, since stray quotes may have swallowed a row.
 - The report writes each time with the offset of the last sample that isn't after it.

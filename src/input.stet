@@ -27,68 +27,86 @@ fn RowMark.matches(self, text: Str) -> Bool {
 
 const cell_ends = ascii_set(",\n")
 
+// A file with a header, read a row at a time. `csv.named_reader` won't do, since it refuses any
+// name that's repeated, even that of a column that's ignored.
+type Sheet { reader: csv.Reader, columns: List<Text>, cells: List<Text>, mark: RowMark }
+  claim @cells.size == @columns.size
+
 // Two stray quotes, such as ditto marks, make one cell of all that's between them. That's valid
 // CSV, but the rows in it would be lost.
-fn refuse_hidden_rows(cells: [Text], line: Int, mark: RowMark) {
-  for text in cells {
-    if text.has('\n') and text.split_in(cell_ends).any(part => mark.matches(part.trim())) {
-      fail Mistake { line, message: "a quote runs on into what looks like another row" }
+fn Sheet.refuse_hidden_rows(self) {
+  for text in @cells {
+    if text.has('\n') and text.split_in(cell_ends).any(part => @mark.matches(part.trim())) {
+      fail @mistake("a quote runs on into what looks like another row")
     }
   }
 }
 
-fn open(text: Str, required: [Str], mark: RowMark) -> csv.Reader {
-  var rows = csv.named_reader(text, ',')
-  refuse_hidden_rows(rows.names, rows.line, mark)
-  rows.rename_columns(name => name.trim().lower_ascii())
-  for name in required {
-    if not rows.names.has(name) {
-      fail Mistake { line: 1, message: "the header has no column called {name}" }
-    }
+fn Sheet.open(text: Str, required: [Str], optional: [Str], mark: RowMark) -> Sheet {
+  var reader = csv.reader(text, ',')
+  cells: List<Text> = if reader.next() { reader.row } else { [] }
+  columns: List<Text> = cells.map(name => name.trim().lower_ascii())
+  sheet = Sheet { reader, columns, cells, mark }
+  sheet.refuse_hidden_rows()
+
+  if (required + optional).any(name => sheet.columns.count(column => column == name) > 1) {
+    fail csv.ParseError { line: sheet.reader.line, kind: :duplicate_column }
   }
 
-  rows
+  if required.first_where(name => not sheet.columns.has(name)) is some(name) {
+    fail Mistake { line: 1, message: "the header has no column called {name}" }
+  }
+
+  sheet
 }
 
 // Moves to the next row, and returns false if there's none.
-fn next_row(edit rows: csv.Reader, mark: RowMark) -> Bool {
-  if not rows.next() { return false }
-  refuse_hidden_rows(rows.row, rows.line, mark)
+fn Sheet.next(edit self) -> Bool {
+  if not @reader.next() { return false }
+  if @reader.row.size != @columns.size {
+    fail csv.ParseError { line: @reader.line, kind: :wrong_cell_count }
+  }
+
+  @cells = @reader.row
+  @refuse_hidden_rows()
   true
 }
 
 // A column that's left out is the same as one with empty cells.
-fn cell(rows: csv.Reader, column: Str) -> Str { (rows.get(column) else "").trim() }
-
-fn misfit(rows: csv.Reader, column: Str, kind: Kind) -> Mistake {
-  Mistake {
-    line: rows.line,
-    message: "{column} is \"{cell(rows, column)}\", but must be {kind.description}",
-  }
+fn Sheet.cell(self, column: Str) -> Str {
+  at = @columns.find(column) else return ""
+  @cells[at].trim()
 }
 
-fn limit_in(rows: csv.Reader, column: Str) -> Speed {
-  notation.read_limit(cell(rows, column)) else fail misfit(rows, column, :limit)
+// A mistake in the row that was read last.
+fn Sheet.mistake(self, message: Str) -> Mistake { Mistake { line: @reader.line, message } }
+
+fn misfit(rows: Sheet, column: Str, kind: Kind) -> Mistake {
+  rows.mistake("{column} is \"{rows.cell(column)}\", but must be {kind.description}")
 }
 
-fn duration_in(rows: csv.Reader, column: Str) -> Seconds {
-  notation.read_duration(cell(rows, column)) else fail misfit(rows, column, :duration)
+fn limit_in(rows: Sheet, column: Str) -> Speed {
+  notation.read_limit(rows.cell(column)) else fail misfit(rows, column, :limit)
 }
 
-fn wind_in(rows: csv.Reader) -> Speed? {
-  text = cell(rows, "wind")
+fn duration_in(rows: Sheet, column: Str) -> Seconds {
+  notation.read_duration(rows.cell(column)) else fail misfit(rows, column, :duration)
+}
+
+fn wind_in(rows: Sheet) -> Speed? {
+  text = rows.cell("wind")
   if ["", "na", "n/a", "nan", "null"].any(word => text.equals_no_case_ascii(word)) { return none }
   some(notation.read_wind(text) else fail misfit(rows, "wind", :wind))
 }
 
 pub fn read_forecast(text: Str, max_gap: Seconds) -> (Forecast, Zone) {
-  var rows = open(text, ["time", "wind"], :time)
+  var rows = Sheet.open(text, ["time", "wind"], [], :time)
   var forecast = Forecast.new(max_gap), zone = Zone.new()
-  while next_row(edit rows, :time) {
-    local = notation.read_time(cell(rows, "time")) else fail misfit(rows, "time", :time)
+  while rows.next() {
+    local = notation.read_time(rows.cell("time")) else fail misfit(rows, "time", :time)
     sample = Sample { time: local.time, wind: wind_in(rows) }
     forecast.add(sample) catch _ {
-      fail Mistake { line: rows.line, message: "this time isn't later than the one before it" }
+      fail rows.mistake("this time isn't later than the one before it")
     }
 
     zone.note(local)
@@ -97,37 +115,36 @@ pub fn read_forecast(text: Str, max_gap: Seconds) -> (Forecast, Zone) {
   (forecast, zone)
 }
 
-fn pause_in(rows: csv.Reader) -> Pause? {
-  longest: Seconds? = if cell(rows, "max_pause") == "" {
+fn pause_in(rows: Sheet) -> Pause? {
+  longest: Seconds? = if rows.cell("max_pause") == "" {
     none
   } else {
     duration_in(rows, "max_pause")
   }
 
-  if cell(rows, "pause_limit") != "" {
+  if rows.cell("pause_limit") != "" {
     return Pause { limit: limit_in(rows, "pause_limit"), longest }
   }
 
   if longest is none { return none }
-  fail Mistake { line: rows.line, message: "a pause needs a wind limit, in pause_limit" }
+  fail rows.mistake("a pause needs a wind limit, in pause_limit")
 }
 
 const visit_columns: [Str] = ["step", "duration", "wind_limit", "pause_limit", "max_pause"]
 
 pub fn read_visit(text: Str) -> Visit {
-  var rows = open(text, visit_columns[..3], :duration), steps = List<Step>()
+  var rows = Sheet.open(text, visit_columns[..3], visit_columns[3..], :duration)
+  var steps = List<Step>()
 
   // If a misspelled max_pause were skipped, every pause could go on without end.
-  if rows.names.first_where(name => not visit_columns.has(name)) is some(name) {
+  if rows.columns.first_where(name => not visit_columns.has(name)) is some(name) {
     known = visit_columns.join(", ")
     fail Mistake { line: 1, message: "the column \"{name}\" isn't one of {known}" }
   }
 
-  while next_row(edit rows, :duration) {
-    name = cell(rows, "step")
-    if name == "" {
-      fail Mistake { line: rows.line, message: "the step has no name" }
-    }
+  while rows.next() {
+    name = rows.cell("step")
+    if name == "" { fail rows.mistake("the step has no name") }
 
     steps.push(Step {
       name,
