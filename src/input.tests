@@ -164,6 +164,10 @@ test "a column that's needed can't be left out, even with no rows" {
   expect read_visit(visit) fails Mistake { line: 1, .. }
 }
 
+test "a mistake in a header that follows blank lines is refused with the header's line" {
+  expect refused_line(() => _ = read_forecast("\n\ntime,speed\n", 3600)) == 3
+}
+
 test "a column that's named twice is refused, since either might be meant" {
   expect read_forecast(
     forecast_file.replace("gust", each(" Wind", "WIND")),
