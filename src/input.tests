@@ -168,6 +168,20 @@ test "a mistake in a header that follows blank lines is refused with the header'
   expect refused_line(() => _ = read_forecast("\n\ntime,speed\n", 3600)) == 3
 }
 
+test "blank lines at the top move every mistake down by as many" (blank_lines: u8) {
+  top = "\n".repeat(blank_lines)
+  for forecast in ["wind", "time", "time,wind\nsoon,5", "time,wind\n1970-01-01T00:00:00Z,calm"] {
+    line = refused_line(() => _ = read_forecast(forecast, 3600)) else panic("that's a mistake")
+    expect refused_line(() => _ = read_forecast(top + forecast, 3600)) == line + Int(blank_lines)
+  }
+
+  header = "step,duration,wind_limit"
+  for visit in ["step", "{header},crew", "{header}\n\n", "{header}\n,1h,8", "{header}\nlift,1,8"] {
+    line = refused_line(() => _ = read_visit(visit)) else panic("that's a mistake")
+    expect refused_line(() => _ = read_visit(top + visit)) == line + Int(blank_lines)
+  }
+}
+
 test "a column that's named twice is refused, since either might be meant" {
   expect read_forecast(
     forecast_file.replace("gust", each(" Wind", "WIND")),
