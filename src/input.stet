@@ -54,7 +54,7 @@ fn Sheet.open(text: Str, required: [Str], optional: [Str], mark: RowMark) -> She
   }
 
   if required.first_where(name => not sheet.columns.has(name)) is some(name) {
-    fail Mistake { line: 1, message: "the header has no column called {name}" }
+    fail sheet.mistake("the header has no column called {name}")
   }
 
   sheet
@@ -78,7 +78,7 @@ fn Sheet.cell(self, column: Str) -> Str {
   @cells[at].trim()
 }
 
-// A mistake in the row that was read last.
+// A mistake in the row that was read last, which at first is the header.
 fn Sheet.mistake(self, message: Str) -> Mistake { Mistake { line: @reader.line, message } }
 
 fn misfit(rows: Sheet, column: Str, kind: Kind) -> Mistake {
@@ -135,11 +135,12 @@ const visit_columns: [Str] = ["step", "duration", "wind_limit", "pause_limit", "
 pub fn read_visit(text: Str) -> Visit {
   var rows = Sheet.open(text, visit_columns[..3], visit_columns[3..], :duration)
   var steps = List<Step>()
+  header_line = rows.reader.line
 
   // If a misspelled max_pause were skipped, every pause could go on without end.
   if rows.columns.first_where(name => not visit_columns.has(name)) is some(name) {
     known = visit_columns.join(", ")
-    fail Mistake { line: 1, message: "the column \"{name}\" isn't one of {known}" }
+    fail rows.mistake("the column \"{name}\" isn't one of {known}")
   }
 
   while rows.next() {
@@ -154,5 +155,5 @@ pub fn read_visit(text: Str) -> Visit {
     })
   }
 
-  Visit.of(steps) else fail Mistake { line: 1, message: "no steps follow the header" }
+  Visit.of(steps) else fail Mistake { line: header_line, message: "no steps follow the header" }
 }
