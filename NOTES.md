@@ -1,12 +1,20 @@
 # Notes
 
 ## Open questions about the spec
+- **Should a file be refused if its last line has no line break?** It's read, as CSV allows and some
+  editors save it. But so is a download that was cut short: if the last reading, 16.2, is cut to 1,
+  the last stretch looks calm. Refusing would catch that, and would turn away some good files.
 - **Is a pause's "limit of its own" a wind speed or a length of time?** It's read as a wind speed,
   `pause_limit`, which every pause must have. A pause may also have a `max_pause`. Without one, the
   crew may wait for as long as the wind allows.
-- **How long is an "overlong" gap?** More than an hour, unless `--max-gap` says otherwise.
+- **How long is an "overlong" gap?** More than an hour, unless `--max-gap` says otherwise. So a
+  forecast with a sample every ten minutes can lose five rows in a run, and still count as safe.
 - **Is "its tightest margin" the timetable's or the whole range's?** The sample timetable's. Another
-  start in the same range is safe too, but may have less to spare.
+  start in the same range has a safe timetable too, but it may have less to spare.
+- **Does the planner need a timetable for a later start in a range?** Only the first start's is
+  shown, and sliding it later may not be safe. In README.md's example, a crew that starts at 09:45
+  and still pauses for 15m would lift in wind of 10.9, with a limit of 8. The report doesn't warn of
+  that. It could, or it could show the last start's timetable too.
 
 ## Rules that must always hold
 1. My crew is never working or pausing in a stretch that has a reading over the limit at either
@@ -26,17 +34,20 @@
 - Times and durations are whole seconds, and a fraction is refused. A duration needs a unit, and
   can't be zero. It's also refused if it's written too finely to read exactly: in `ns`, with more
   than six decimal places, or with both a fraction and a unit under a second.
-- A leap second, 23:59:60 UTC on June 30 or December 31, is read as the second after it.
+- A leap second, 23:59:60 UTC on June 30 or December 31, is read as the second after it. So a
+  forecast that has both of those seconds is refused, for a repeated time.
 - A limit has at most three decimal places. A reading with more is rounded up, which never changes
   whether it's within a limit, and may understate a margin by less than 0.001. Either may have an
   exponent, as in `1.5e1`.
 - `NA`, `N/A`, `NaN` and `null`, in any case, are missing readings too. A negative one is refused.
 - A forecast with a repeated or out-of-order time is refused. One with fewer than two samples has no
   workable start.
-- Column names ignore case, and spaces around a cell are dropped. An unknown column in a visit is
-  refused, since it may be a misspelled `max_pause`. So is a second column with a name that's read.
+- Column names ignore case, and spaces around a cell are dropped, but are refused outside its quotes.
+- An unknown column in a visit is refused, since it may be a misspelled `max_pause`. In either file,
+  a column that's read can't be named twice.
 - A quoted cell may have several lines. But it's refused if a part of it, between commas or line
-  breaks, is a time in a forecast or a duration in a visit, since stray quotes may have swallowed a row.
+  breaks, is a time in a forecast or a duration in a visit, since stray quotes may have swallowed
+  a row.
 - The report writes each time with the offset of the last sample that isn't after it.
 - The clock is never read, so starts in the past are listed if the forecast covers them.
 - With no workable start, every step that fits nowhere on its own is named. If each of them fits, the

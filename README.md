@@ -36,7 +36,8 @@ It exits with 0 if there's a workable start, 1 if there's none, 2 for a mistake 
 the files, and 3 if the report couldn't be written.
 
 ## The files
-Both are CSV with a header. Speeds can be in any unit, so long as both files use the same one.
+Both are CSV in UTF-8, with a header. Speeds can be in any unit, so long as both files use the same
+one. Check that each file is whole, since one that was cut short may still be read.
 
 **The forecast** has its samples in order of time. Any other columns are ignored.
 
@@ -64,6 +65,8 @@ forecast, allow more with an option such as `--max-gap 3h`. Time outside the for
 
 Both ends of a range are workable. Its timetable is for its first start. There, `wind` is the highest
 reading at either end of any stretch that's touched, and `margin` is the limit less that.
+
+A later start in the range may need different pauses, so don't just slide the timetable along.
 
 ## What's proved
 These proofs begin once the forecast and the visit have been read, and stop before the results are
@@ -95,7 +98,7 @@ overflow or a bad index would. It can still run out of memory. The two searches,
 what's to blame, are also proved to end.
 
 ## What's only tested
-- Reading the options and the files, including that a mistake is refused.
+- Reading the options and the files, including that a mistake is refused and that no row is lost.
 - The report's words, times and numbers, and the exit codes. Reports of workable starts are compared
   word for word with a slow model's, on generated files. Those of blocked visits have examples.
 - How much of the forecast a step loses to each cause, against the same model.
