@@ -3,6 +3,7 @@ const forecast_file: Str = """
   9,1970-01-01T00:00:00Z, 7.5
   9,1970-01-01T01:10:00+01:00,
   9,1970-01-01T00:20:00Z,NaN
+
   """
 
 const visit_file: Str = """
@@ -73,7 +74,7 @@ fn with_cell(file: Str, line: Int, column: Int, text: Str) -> Text {
   var cells: List<Text> = lines[line - 1].split(',').map(before => "{before}")
   cells[column] = text
   lines[line - 1] = cells.join(",")
-  lines.join("\n")
+  lines.join("\n") + "\n"
 }
 
 test "nonsense is refused in every cell that holds a number or a time" {
@@ -130,9 +131,10 @@ test "wherever stray quotes are, a forecast is refused, and never loses a sample
     "a,1970-01-01T00:20:00Z,,,",
     "a,1970-01-01T00:30:00Z,b,6,c",
   ]
-  expect read_forecast(lines.join("\n"), 3600).0.samples.size == 4
-  for file in with_stray_quotes(lines, each("\n", "\r\n", "\n\n")) {
-    expect read_forecast(file, 3600) fails _
+  line_end = each("\n", "\r\n", "\n\n")
+  expect read_forecast(lines.join(line_end) + line_end, 3600).0.samples.size == 4
+  for file in with_stray_quotes(lines, line_end) {
+    expect read_forecast(file + line_end, 3600) fails _
   }
 }
 
@@ -170,7 +172,8 @@ test "a mistake in a header that follows blank lines is refused with the header'
 
 test "blank lines at the top move every mistake down by as many" (blank_lines: u8) {
   top = "\n".repeat(blank_lines)
-  for forecast in ["wind", "time", "time,wind\nsoon,5", "time,wind\n1970-01-01T00:00:00Z,calm"] {
+  for rows in ["wind", "time", "time,wind\nsoon,5", "time,wind\n1970-01-01T00:00:00Z,calm"] {
+    forecast = "{rows}\n"
     line = refused_line(() => _ = read_forecast(forecast, 3600)) else panic("that's a mistake")
     expect refused_line(() => _ = read_forecast(top + forecast, 3600)) == line + Int(blank_lines)
   }
@@ -203,12 +206,12 @@ test "other columns never change a forecast, whatever they're called" (extras: L
     row.insert(at, "{position}")
   }
 
-  expect read_forecast("{header.join(",")}\n{row.join(",")}", 3600).0.samples
+  expect read_forecast("{header.join(",")}\n{row.join(",")}\n", 3600).0.samples
     == [Sample { time: 0, wind: 7.5 }]
 }
 
 test "no column that's read can be named twice" {
-  expect read_forecast("time,wind,{each("time", "wind", "Time ")}", 3600) fails csv.ParseError {
+  expect read_forecast("time,wind,{each("time", "wind", "Time ")}\n", 3600) fails csv.ParseError {
     kind: :duplicate_column,
     ..,
   }

@@ -11,6 +11,7 @@ const forecast_file: Str = """
   2027-01-07T09:00:00+01:00,7.5
   2027-01-07T10:00:00+01:00,7.75
   2027-01-07T11:00:00+01:00,9
+
   """
 
 const visit_file: Str = """
@@ -59,6 +60,7 @@ test "several ranges are printed in order, each with its own timetable" with sce
     2027-03-28T05:00:00+02:00,3
     2027-03-28T06:00:00+02:00,4
     2027-03-28T06:45:00+02:00,8
+
     """
   expected = """
     3 ranges of workable start times.
@@ -156,6 +158,7 @@ test "a later step that fits nowhere is named alone, with even a second's loss" 
     2027-01-07T06:00:00Z,5
     2027-01-07T07:00:00Z,5
     2027-01-07T09:00:00Z,5
+
     """
   expected = """
     Step 3, lift, is blocked. It needs 2h with wind of at most 8.
@@ -340,6 +343,7 @@ test "ditto marks in a forecast's notes don't hide a storm" with scenarios {
     2027-01-07T06:00:00Z,5,"
     2027-01-07T06:30:00Z,25,"
     2027-01-07T07:00:00Z,5,model
+
     """
   with_tool(() => {
     write_file("forecast", forecast)
@@ -354,6 +358,7 @@ test "a forecast that a script wrote with exponents is read" with scenarios {
     time,wind
     2027-01-07T06:00:00Z,1e-05
     2027-01-07T07:00:00Z,7.099999999999999645e+00
+
     """
   with_tool(() => {
     write_file("forecast", forecast)
