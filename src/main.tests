@@ -369,6 +369,23 @@ test "a forecast that a script wrote with exponents is read" with scenarios {
   })
 }
 
+fn cut_short(line: Int) -> CommandResult {
+  refusal(
+    "forecast: line {line}: the file doesn't end with a line break, "
+      + "so it may have been cut short; if it's whole, add one"
+  )
+}
+
+test "a download that stopped in its last row is refused as cut short" with scenarios {
+  // The whole row was 2027-01-07T08:00:00Z,16.2.
+  last_row = each("2027-01-07T08:00:00Z,1", "2027-01")
+  with_tool(() => {
+    write_file("forecast", "time,wind\n2027-01-07T06:00:00Z,6\n2027-01-07T07:00:00Z,7\n{last_row}")
+    write_file("visit", "step,duration,wind_limit,pause_limit,max_pause\nlift,2h,8,,\n")
+    expect run_command("forecast visit") == cut_short(4)
+  })
+}
+
 test "a damaged file gets a report or a refusal" (in_visit: Bool, position: u16, new_byte: u8?)
     with scenarios {
   var bytes = copy (if in_visit { visit_file } else { forecast_file }).bytes
