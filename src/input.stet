@@ -100,6 +100,9 @@ fn wind_in(rows: Sheet) -> Speed? {
 }
 
 pub fn read_forecast(text: Str, max_gap: Seconds) -> (Forecast, Zone) {
+  // No forecast comes from a file that stops inside a line.
+  claim if succeeds { text.is_empty() or text.bytes.last() == some('\n') }
+
   var rows = Sheet.open(text, ["time", "wind"], [], :time)
   var forecast = Forecast.new(max_gap), zone = Zone.new()
   while rows.next() {

@@ -386,6 +386,42 @@ test "a download that stopped in its last row is refused as cut short" with scen
   })
 }
 
+test "a forecast that's cut at any byte inside a line is refused as cut short" with scenarios {
+  // A cut may also fall inside a character, inside quotes, or between a CR and its LF.
+  lines: [Str] = [
+    "\u{feff}time,note,wind",
+    "2027-01-07T06:00:00Z,3 °C,6",
+    "",
+    "2027-01-07T07:00:00Z,\"Gusty,",
+    "then a storm 🌩\",\"7.5\"",
+    "2027-01-07T09:00:00+01:00,,1.62e1",
+  ]
+  line_end = each("\n", "\r\n")
+  with_tool(() => {
+    var whole_lines = ""
+    for at, text in lines {
+      line = text + line_end
+      for size in 1..line.size {
+        write_file("forecast", concat([whole_lines.bytes, line.bytes[..size]]))
+        expect run_command("forecast visit") == cut_short(at + 1)
+      }
+
+      whole_lines += line
+    }
+
+    write_file("forecast", whole_lines)
+    expect run_command("forecast visit").stderr == ""
+  })
+}
+
+test "a cut is reported before any mistake in the header or the rows" with scenarios {
+  (from, to) = each(("wind", "speed"), ("10.5", "calm"), ("10.5", "10,5"), ("T08", "T05"))
+  with_tool(() => {
+    write_file("forecast", forecast_file.replace(from, to).trim_end())
+    expect run_command("forecast visit") == cut_short(7)
+  })
+}
+
 test "a damaged file gets a report or a refusal" (in_visit: Bool, position: u16, new_byte: u8?)
     with scenarios {
   var bytes = copy (if in_visit { visit_file } else { forecast_file }).bytes
