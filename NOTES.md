@@ -1,9 +1,6 @@
 # Notes
 
 ## Open questions about the spec
-- **Should a file be refused if its last line has no line break?** It's read, as CSV allows and some
-  editors save it. But so is a download that was cut short: if the last reading, 16.2, is cut to 1,
-  the last stretch looks calm. Refusing would catch that, and would turn away some good files.
 - **Is a pause's "limit of its own" a wind speed or a length of time?** It's read as a wind speed,
   `pause_limit`, which every pause must have. A pause may also have a `max_pause`. Without one, the
   crew may wait for as long as the wind allows.
@@ -25,6 +22,7 @@
 5. The margin that I'm shown is the least that the timetable has to spare, pauses included.
 6. If no start works, I'm told which step is blocked, and by what.
 7. A file with a mistake in it is refused, and never guessed at.
+8. A forecast that's cut anywhere inside a line is refused.
 
 ## Other rules
 - A step or pause that begins or ends exactly on a sample doesn't touch the stretch on the other side.
@@ -42,6 +40,9 @@
 - `NA`, `N/A`, `NaN` and `null`, in any case, are missing readings too. A negative one is refused.
 - A forecast with a repeated or out-of-order time is refused. One with fewer than two samples has no
   workable start.
+- A forecast with no final line break is refused for that, with its last line, before any other
+  mistake in it. A CR alone isn't a line break. An empty forecast is refused for having no header,
+  and a whole one in UTF-16, with its byte-order mark, for not being UTF-8.
 - Column names ignore case, and spaces around a cell are dropped, but are refused outside its quotes.
 - An unknown column in a visit is refused, since it may be a misspelled `max_pause`. In either file,
   a column that's read can't be named twice.

@@ -37,7 +37,11 @@ the files, and 3 if the report couldn't be written.
 
 ## The files
 Both are CSV in UTF-8, with a header. Speeds can be in any unit, so long as both files use the same
-one. Check that each file is whole, since one that was cut short may still be read.
+one.
+
+A forecast has to end with a line break (LF or CRLF), or it's refused, since it may have been cut
+short. A visit is read with or without one. So a cut in a visit isn't noticed, and nor is one just
+after a forecast's line break, which only shortens the forecast.
 
 **The forecast** has its samples in order of time. Any other columns are ignored.
 
@@ -93,12 +97,15 @@ If there's none:
 - What ends a window, or what a step or a pause would run into, is in the forecast and is the first
   thing in its way. "Wind of up to" is the higher of that stretch's two readings.
 
+One thing is proved about reading: a forecast that stops inside a line is never accepted.
+
 One proof covers the whole program, including reading and printing: no input makes it panic, as an
 overflow or a bad index would. It can still run out of memory. The two searches, for starts and for
 what's to blame, are also proved to end.
 
 ## What's only tested
 - Reading the options and the files, including that a mistake is refused and that no row is lost.
+  The message for a cut forecast is tested by cutting one at every byte inside its lines.
 - The report's words, times and numbers, and the exit codes. Reports of workable starts are compared
   word for word with a slow model's, on generated files. Those of blocked visits have examples.
 - How much of the forecast a step loses to each cause, against the same model.

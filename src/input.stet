@@ -7,6 +7,8 @@ import ./visit { Pause, Step, Visit }
 
 pub data Mistake { line: Int, message: Text }
 
+pub data NotUtf8 {}
+
 // What a cell has to be, for the message if it isn't.
 table Kind | description: Str {
   time     | "a time with an offset and whole seconds, such as 2027-01-07T06:00:00Z"
@@ -42,7 +44,8 @@ fn Sheet.refuse_hidden_rows(self) {
   }
 }
 
-fn Sheet.open(text: Str, required: [Str], optional: [Str], mark: RowMark) -> Sheet {
+fn Sheet.open(contents: [u8], required: [Str], optional: [Str], mark: RowMark) -> Sheet {
+  text = contents.utf8() else fail NotUtf8 {}
   var reader = csv.reader(text, ',')
   cells: List<Text> = if reader.next() { reader.row } else { [] }
   columns: List<Text> = cells.map(name => name.trim().lower_ascii())
@@ -99,11 +102,27 @@ fn wind_in(rows: Sheet) -> Speed? {
   some(notation.read_wind(text) else fail misfit(rows, "wind", :wind))
 }
 
-pub fn read_forecast(text: Str, max_gap: Seconds) -> (Forecast, Zone) {
-  // No forecast comes from a file that stops inside a line.
-  claim if succeeds { text.is_empty() or text.bytes.last() == some('\n') }
+// What's left of a line may look whole, as when 16.2 is cut to 1. This looks at bytes and not text,
+// since a cut may fall inside a character.
+fn refuse_if_cut_short(contents: [u8]) {
+  if contents.is_empty() or contents.ends_with("\n") { return }
 
-  var rows = Sheet.open(text, ["time", "wind"], [], :time)
+  // This is a whole file in UTF-16, so adding a line break wouldn't help.
+  if contents.starts_with([0xff, 0xfe]) and contents.ends_with(['\n', 0]) { fail NotUtf8 {} }
+
+  fail Mistake {
+    line: contents.count(byte => byte == '\n') + 1,
+    message: "the file doesn't end with a line break, so it may have been cut short; "
+      + "if it's whole, add one",
+  }
+}
+
+pub fn read_forecast(contents: [u8], max_gap: Seconds) -> (Forecast, Zone) {
+  // No forecast comes from a file that stops inside a line.
+  claim if succeeds { contents.is_empty() or contents.last() == some('\n') }
+
+  refuse_if_cut_short(contents)
+  var rows = Sheet.open(contents, ["time", "wind"], [], :time)
   var forecast = Forecast.new(max_gap), zone = Zone.new()
   while rows.next() {
     local = notation.read_time(rows.cell("time")) else fail misfit(rows, "time", :time)
@@ -135,8 +154,9 @@ fn pause_in(rows: Sheet) -> Pause? {
 
 const visit_columns: [Str] = ["step", "duration", "wind_limit", "pause_limit", "max_pause"]
 
-pub fn read_visit(text: Str) -> Visit {
-  var rows = Sheet.open(text, visit_columns[..3], visit_columns[3..], :duration)
+// A visit is typed by hand, so it needn't end with a line break.
+pub fn read_visit(contents: [u8]) -> Visit {
+  var rows = Sheet.open(contents, visit_columns[..3], visit_columns[3..], :duration)
   var steps = List<Step>()
   header_line = rows.reader.line
 

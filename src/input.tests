@@ -34,7 +34,7 @@ test "a spreadsheet's file is read, and the pause columns can be left out" {
     == [Step { name: "look", duration: 300, limit: 20 }]
 }
 
-fn refused_line(read_file: fn() fails Mistake | csv.ParseError) -> Int? {
+fn refused_line(read_file: fn() fails Mistake | NotUtf8 | csv.ParseError) -> Int? {
   read_file() catch Mistake(mistake) { return mistake.line }
   none
 }

@@ -30,13 +30,14 @@ data BadInput { message: Text }
 
 fn read_file<T: Owned>(
   file: cli.File,
-  parse: fn(Str) -> T fails input.Mistake | csv.ParseError,
+  parse: fn([u8]) -> T fails input.Mistake | input.NotUtf8 | csv.ParseError,
 ) -> T {
-  text = io.read_text(file.path()) catch e { fail BadInput { message: e.unquoted() } }
-  parse(text) catch e {
+  contents = io.read(file.path()) catch e { fail BadInput { message: e.unquoted() } }
+  parse(contents) catch e {
     (line, problem) = match e {
       input.Mistake(mistake) => (mistake.line, mistake.message)
       csv.ParseError(error) => (error.line, "{error.kind.message()}")
+      input.NotUtf8(_) => fail BadInput { message: io.error(file.path(), :not_utf8).unquoted() }
     }
 
     fail BadInput { message: "{file.text()}: line {line}: {problem}" }
@@ -47,8 +48,8 @@ fn read_file<T: Owned>(
 fn run(options: Options) -> Bool {
   // Samples fall on whole seconds, so dropping a fraction of one can't change the answer.
   max_gap: Seconds = options.max_gap.seconds()
-  (forecast, zone) = read_file(options.forecast, text => input.read_forecast(text, max_gap))
-  visit = read_file(options.visit, text => input.read_visit(text))
+  (forecast, zone) = read_file(options.forecast, bytes => input.read_forecast(bytes, max_gap))
+  visit = read_file(options.visit, bytes => input.read_visit(bytes))
 
   openings = timetable.find_openings(forecast, visit)
   if openings.is_empty() {

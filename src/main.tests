@@ -320,6 +320,7 @@ test "the earliest and latest times work with huge limits and lengths" with scen
 test "bad input is refused, with its file and line" with scenarios {
   with_tool(() => {
     expect run_command("forecast lost") == refusal("lost: no such file or folder")
+    write_file("visit", "{visit_file}\n")
     expect run_command("visit forecast")
       == refusal("visit: line 1: the header has no column called time")
     expect run_command("forecast visit --max-gap 0s")
@@ -419,6 +420,53 @@ test "a cut is reported before any mistake in the header or the rows" with scena
   with_tool(() => {
     write_file("forecast", forecast_file.replace(from, to).trim_end())
     expect run_command("forecast visit") == cut_short(7)
+  })
+}
+
+test "a forecast may end with CR LF, and a visit needs no final line break" with scenarios {
+  forecast = """
+    time,wind
+    2027-01-07T06:00:00Z,6
+    2027-01-07T07:00:00Z,7
+    2027-01-07T08:00:00Z,1
+    2027-01-07T09:00:00Z,8
+
+    """
+  visit = "step,duration,wind_limit,pause_limit,max_pause\nlift,2h,8,,{each("", "\n", "\r\n")}"
+  expected = """
+    1 range of workable start times.
+
+    Start any time from 2027-01-07T06:00:00Z to 2027-01-07T07:00:00Z.
+    Sample timetable, with a tightest margin of 1:
+      step  from                  to                    wind  limit  margin
+      lift  2027-01-07T06:00:00Z  2027-01-07T08:00:00Z     7      8       1
+
+    """
+  with_tool(() => {
+    write_file("forecast", forecast.replace("\n", "\r\n"))
+    write_file("visit", visit)
+    expect run_command("forecast visit") == CommandResult { stdout: expected }
+  })
+}
+
+test "an empty forecast is refused, as is one cut after a line break in quotes" with scenarios {
+  (forecast, problem) = each(
+    ("", "line 1: the header has no column called time"),
+    ("time,wind,note\n2027-01-07T06:00:00Z,6,\"Gusty,\n", "line 2: a quote isn't closed"),
+  )
+  with_tool(() => {
+    write_file("forecast", forecast)
+    expect run_command("forecast visit") == refusal("forecast: {problem}")
+  })
+}
+
+test "a whole file in another encoding is refused for that, and not as cut short" with scenarios {
+  latin_1: [u8] = ['3', 0xb0, 'C', '\n']
+  utf_16: [u8] = [0xff, 0xfe, 't', 0, '\r', 0, '\n', 0]
+  file = each("forecast", "visit")
+  with_tool(() => {
+    write_file(file, each(latin_1, utf_16))
+    expect run_command("forecast visit") == refusal("{file}: it isn't UTF-8 text")
   })
 }
 
