@@ -1,17 +1,7 @@
 # Notes
 
 ## Open questions about the spec
-- **Is a pause's "limit of its own" a wind speed or a length of time?** It's read as a wind speed,
-  `pause_limit`, which every pause must have. A pause may also have a `max_pause`. Without one, the
-  crew may wait for as long as the wind allows.
-- **How long is an "overlong" gap?** More than an hour, unless `--max-gap` says otherwise. So a
-  forecast with a sample every ten minutes can lose five rows in a run, and still count as safe.
-- **Is "its tightest margin" the timetable's or the whole range's?** The sample timetable's. Another
-  start in the same range has a safe timetable too, but it may have less to spare.
-- **Does the planner need a timetable for a later start in a range?** Only the first start's is
-  shown, and sliding it later may not be safe. In README.md's example, a crew that starts at 09:45
-  and still pauses for 15m would lift in wind of 10.9, with a limit of 8. The report doesn't warn of
-  that. It could, or it could show the last start's timetable too.
+None.
 
 ## Rules that must always hold
 1. My crew is never working or pausing in a stretch that has a reading over the limit at either
@@ -23,12 +13,23 @@
 6. If no start works, I'm told which step is blocked, and by what.
 7. A file with a mistake in it is refused, and never guessed at.
 8. A forecast that's cut anywhere inside a line is refused.
+9. I can safely slide a timetable to any start up to the one in its warning, or to the end of its
+   range if it has none. To slide it is to move all its steps and pauses later by the same amount.
+10. A warning never stops me early: just past the start that it names, the slid timetable is unsafe.
 
 ## Other rules
 - A step or pause that begins or ends exactly on a sample doesn't touch the stretch on the other side.
+- A gap is overlong past an hour, unless `--max-gap` says otherwise, however close the other
+  samples are.
+- A pause's limit is a wind speed, `pause_limit`. Its `max_pause` is optional, and without one the
+  crew may wait for as long as the wind allows.
 - A pause is optional. One that isn't taken needn't be within its limit, and none is taken after the
   last step. A `max_pause` with no `pause_limit` is refused.
 - A sample timetable takes each pause for as short a time as lets the visit finish.
+- The margin is the sample timetable's, as printed. A slid one may have less to spare.
+- A timetable that can't slide to its range's last start is followed by a warning, even if it has no
+  pause. That names the last start before it first turns unsafe, even if it's safe again further on,
+  and the range's first start if it can't slide at all. A single start gets no warning.
 - Times and durations are whole seconds, and a fraction is refused. A duration needs a unit, and
   can't be zero. It's also refused if it's written too finely to read exactly: in `ns`, with more
   than six decimal places, or with both a fraction and a unit under a second.
