@@ -77,6 +77,19 @@ pub fn is_within(forecast: Forecast, from: Int, to: Int, limit: Speed) -> Bool {
   true
 }
 
+// A row of a timetable, in half seconds.
+pub data Activity { from: Int, to: Int, limit: Speed }
+
+// Slides a timetable half a second at a time, and returns its last start before it turns unsafe.
+pub fn last_slid_start(forecast: Forecast, timetable: [Activity]) -> Int {
+  var shift = 1
+  while timetable.all(row => is_within(forecast, row.from + shift, row.to + shift, row.limit)) {
+    shift += 1
+  }
+
+  timetable[0].from + shift - 1
+}
+
 // Returns the half seconds at which the steps can all be done.
 pub fn workable_halves(forecast: Forecast, steps: [Step]) -> List<Int> {
   step = steps[0]

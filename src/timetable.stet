@@ -12,7 +12,9 @@ pub data Period { from: Time, to: Time, limit: Speed, peak: Speed } where 0 <= p
 pub data Slot { work: Period, pause: Period? }
 
 // A range of workable starts. The timetable is for the first of them, and has a slot for each step.
-pub data Opening { starts: Span, timetable: List<Slot> }
+// It can slide to any start up to `slides_to`, with all its steps and pauses keeping their lengths.
+pub data Opening { starts: Span, timetable: List<Slot>, slides_to: Time }
+  where starts.from <= slides_to <= starts.to
 
 pub fn Slot.end(self) -> Time {
   if @pause is some(pause) { pause.to } else { @work.to }
@@ -123,6 +125,25 @@ fn timetable_from(forecast: Forecast, visit: Visit, starts: [TimeSet], start: Ti
   slots
 }
 
+// Returns how far a period can slide before it leaves its window, among those for its limit.
+fn Period.slack(self, windows: [Span]) -> Int {
+  windows[windows.partition_point(window => window.to < @to)].to - @to
+}
+
+// Brings each opening's `slides_to` back to what step number `at` and its pause allow. It takes all
+// the openings at once, so that the step's windows are only found once.
+fn limit_slides(forecast: Forecast, steps: [Step], at: Size, edit openings: [Opening]) {
+  step = steps[at]
+  work_windows = forecast.windows(step.limit)
+  pause_windows = if step.pause is some(pause) { forecast.windows(pause.limit) } else { [] }
+  for edit opening in openings {
+    slot = opening.timetable[at]
+    var slack = slot.work.slack(work_windows)
+    if slot.pause is some(pause) { slack = min(slack, pause.slack(pause_windows)) }
+    opening.slides_to = min(opening.slides_to, opening.starts.from + slack)
+  }
+}
+
 pub fn find_openings(forecast: Forecast, visit: Visit) -> List<Opening> {
   claim terminates
 
@@ -153,9 +174,16 @@ pub fn find_openings(forecast: Forecast, visit: Visit) -> List<Opening> {
   }
 
   starts = search.starts_by_step(forecast, visit)
-  starts[0].spans.map(span => {
-    Opening { starts: span, timetable: timetable_from(forecast, visit, starts, span.from) }
+  if starts[0].spans.is_empty() { return [] }
+
+  var openings = starts[0].spans.map(span => {
+    timetable = timetable_from(forecast, visit, starts, span.from)
+    Opening { starts: span, timetable, slides_to: span.to }
   })
+
+  for at in 0..visit.size { limit_slides(forecast, visit, at, edit openings) }
+
+  openings
 }
 
 pub fn Period.margin(self) -> Speed { @limit - @peak }

@@ -78,8 +78,54 @@ test "the margin is the least that any half second has to spare" (seed: u64) {
   }
 }
 
-test "the model's cases include timetables with several pauses" {
+// The last start of the only range, and the last that its timetable can slide to.
+fn last_starts(forecast: Forecast, visit: Visit) -> (Time, Time) {
+  [opening] = find_openings(forecast, visit) else panic("expected a range")
+  (opening.starts.to, opening.slides_to)
+}
+
+test "a timetable slides until it first turns unsafe, though it's safe again further on" {
+  visit = [step(10, 9, Pause { limit: 9 }), step(7, 5)]
+  expect last_starts(every_ten([9, 5, 5, 9, 5, 5]), visit) == (33, 3)
+}
+
+test "a timetable may not slide at all" {
+  visit = [step(5, 9, Pause { limit: 9 }), step(10, 5)]
+  expect last_starts(every_ten([9, 5, 5]), visit) == (5, 0)
+}
+
+test "a pause stops a slide by its own limit, but only if it's taken" {
+  forecast = every_ten([6, 6, 6, 9, 5, 5, 5])
+  climb = step(5, 9, Pause { limit: 6 })
+  expect last_starts(forecast, [climb, step(22, 9), step(10, 5)]) == (23, 2)
+  expect last_starts(forecast, [climb, step(22, 9)]) == (33, 33)
+}
+
+fn activities(visit: Visit, timetable: [Slot]) -> List<model.Activity> {
+  var rows = List<model.Activity>()
+  for at, slot in timetable {
+    end = 2 * slot.work.to
+    rows.push(model.Activity { from: 2 * slot.work.from, to: end, limit: visit[at].limit })
+    if visit[at].pause is some(pause) {
+      rows.push(model.Activity { from: end, to: 2 * slot.end(), limit: pause.limit })
+    }
+  }
+
+  rows
+}
+
+test "a timetable slides as far as in a model that tries every half second" (seed: u64) {
+  for case in model.cases(seed) {
+    for opening in find_openings(case.forecast, case.visit) {
+      rows = activities(case.visit, opening.timetable)
+      expect 2 * opening.slides_to == model.last_slid_start(case.forecast, rows)
+    }
+  }
+}
+
+test "the model's cases include timetables with several pauses, and slides that stop partway" {
   cases = List.filled_by(50, seed => model.cases(u64(seed))).flat_map(some_cases => some_cases)
   openings = cases.flat_map(case => find_openings(case.forecast, case.visit))
   expect openings.any(opening => opening.timetable.count(slot => slot.pause is not none) > 1)
+  expect openings.any(opening => opening.starts.from < opening.slides_to < opening.starts.to)
 }
