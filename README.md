@@ -17,6 +17,7 @@ Build it with `stet release -o out/weather-window`, and run it on a forecast and
       (pause)  2027-01-07T09:45:00Z  2027-01-07T10:00:00Z   9.6     15     5.4
       lift     2027-01-07T10:00:00Z  2027-01-07T11:30:00Z   7.7      8     0.3
       descend  2027-01-07T11:30:00Z  2027-01-07T12:00:00Z   7.7     12     4.3
+    Don't slide this timetable past a start of 2027-01-07T09:30:00Z. A later start may need different pauses.
     ...
 
     $ out/weather-window example/forecast.csv example/long-visit.csv
@@ -70,7 +71,10 @@ forecast, allow more with an option such as `--max-gap 3h`. Time outside the for
 Both ends of a range are workable. Its timetable is for its first start. There, `wind` is the highest
 reading at either end of any stretch that's touched, and `margin` is the limit less that.
 
-A later start in the range may need different pauses, so don't just slide the timetable along.
+To slide a timetable is to move all its steps and pauses later by the same amount, keeping their
+lengths. That's safe as far as the start in the warning under it, or to the end of its range if it
+has none. The range's later starts still work, but may need different pauses. The margin is for the
+timetable as printed, and a slid one may have less to spare.
 
 ## What's proved
 These proofs begin once the forecast and the visit have been read, and stop before the results are

@@ -39,6 +39,7 @@ test "a range that's between samples, and only works by pausing" with scenarios 
       climb    2027-01-07T06:05:00+01:00  2027-01-07T06:50:00+01:00    11     12       1
       (pause)  2027-01-07T06:50:00+01:00  2027-01-07T09:00:00+01:00  13.5     15     1.5
       lift     2027-01-07T09:00:00+01:00  2027-01-07T10:00:00+01:00  7.75      8    0.25
+    Don't slide this timetable past a start of 2027-01-07T06:05:00+01:00. A later start may need different pauses.
 
     """
   with_tool(() => expect run_command("forecast visit") == CommandResult { stdout: expected })
@@ -77,6 +78,7 @@ test "several ranges are printed in order, each with its own timetable" with sce
       climb    2027-03-28T00:00:00+01:00  2027-03-28T00:45:00+01:00  11.9     12     0.1
       (pause)  2027-03-28T00:45:00+01:00  2027-03-28T01:30:00+01:00  11.9     15     3.1
       lift     2027-03-28T01:30:00+01:00  2027-03-28T03:30:00+02:00   7.5      8     0.5
+    Don't slide this timetable past a start of 2027-03-28T00:00:00+01:00. A later start may need different pauses.
 
     Start at exactly 2027-03-28T05:00:00+02:00.
     Sample timetable, with a tightest margin of 0:
@@ -89,6 +91,199 @@ test "several ranges are printed in order, each with its own timetable" with sce
     write_file("forecast", forecast)
     expect run_command("forecast visit") == CommandResult { stdout: expected }
   })
+}
+
+fn expect_report(forecast: Str, visit: Str, expected: Str) {
+  with_tool(() => {
+    write_file("forecast", forecast)
+    write_file("visit", visit)
+    expect run_command("forecast visit") == CommandResult { stdout: expected }
+  })
+}
+
+test "only a timetable that can't slide through its range gets a warning" with scenarios {
+  forecast = """
+    time,wind
+    2027-01-07T05:00:00Z,13.1
+    2027-01-07T06:00:00Z,11.4
+    2027-01-07T07:00:00Z,10.2
+    2027-01-07T08:00:00Z,13.5
+    2027-01-07T09:00:00Z,9.6
+    2027-01-07T10:00:00Z,7.5
+    2027-01-07T11:00:00Z,6.8
+    2027-01-07T12:00:00Z,7.7
+    2027-01-07T13:00:00Z,10.9
+    2027-01-07T14:00:00Z,16.2
+    2027-01-07T15:00:00Z,
+    2027-01-07T16:00:00Z,7.1
+    2027-01-07T17:00:00Z,6.4
+    2027-01-07T18:00:00Z,5.9
+    2027-01-07T19:00:00Z,6.6
+    2027-01-07T20:00:00Z,7.2
+
+    """
+  visit = """
+    step,duration,wind_limit,pause_limit,max_pause
+    climb,45m,12,15,3h
+    lift,1h30m,8,,
+    descend,30m,12,,
+    """
+  expected = """
+    3 ranges of workable start times.
+
+    Start at exactly 2027-01-07T06:15:00Z.
+    Sample timetable, with a tightest margin of 0.3:
+      step     from                  to                    wind  limit  margin
+      climb    2027-01-07T06:15:00Z  2027-01-07T07:00:00Z  11.4     12     0.6
+      (pause)  2027-01-07T07:00:00Z  2027-01-07T10:00:00Z  13.5     15     1.5
+      lift     2027-01-07T10:00:00Z  2027-01-07T11:30:00Z   7.7      8     0.3
+      descend  2027-01-07T11:30:00Z  2027-01-07T12:00:00Z   7.7     12     4.3
+
+    Start any time from 2027-01-07T09:00:00Z to 2027-01-07T09:45:00Z.
+    Sample timetable, with a tightest margin of 0.3:
+      step     from                  to                    wind  limit  margin
+      climb    2027-01-07T09:00:00Z  2027-01-07T09:45:00Z   9.6     12     2.4
+      (pause)  2027-01-07T09:45:00Z  2027-01-07T10:00:00Z   9.6     15     5.4
+      lift     2027-01-07T10:00:00Z  2027-01-07T11:30:00Z   7.7      8     0.3
+      descend  2027-01-07T11:30:00Z  2027-01-07T12:00:00Z   7.7     12     4.3
+    Don't slide this timetable past a start of 2027-01-07T09:30:00Z. A later start may need different pauses.
+
+    Start any time from 2027-01-07T16:00:00Z to 2027-01-07T17:15:00Z.
+    Sample timetable, with a tightest margin of 0.9:
+      step     from                  to                    wind  limit  margin
+      climb    2027-01-07T16:00:00Z  2027-01-07T16:45:00Z   7.1     12     4.9
+      lift     2027-01-07T16:45:00Z  2027-01-07T18:15:00Z   7.1      8     0.9
+      descend  2027-01-07T18:15:00Z  2027-01-07T18:45:00Z   6.6     12     5.4
+
+    """
+  expect_report(forecast, visit, expected)
+}
+
+test "a timetable with no pause may need a warning, which names its first stop" with scenarios {
+  forecast = """
+    time,wind
+    2027-01-07T06:00:00+01:00,10
+    2027-01-07T07:00:00+01:00,7
+    2027-01-07T08:00:00+01:00,7
+    2027-01-07T08:20:00+01:00,7
+    2027-01-07T08:40:00+01:00,10
+    2027-01-07T09:00:00+01:00,7
+    2027-01-07T10:00:00+01:00,7
+
+    """
+  visit = """
+    step,duration,wind_limit,pause_limit,max_pause
+    climb,1h,12,15,
+    lift,1h,8,,
+    """
+  expected = """
+    1 range of workable start times.
+
+    Start any time from 2027-01-07T06:00:00+01:00 to 2027-01-07T08:00:00+01:00.
+    Sample timetable, with a tightest margin of 1:
+      step   from                       to                         wind  limit  margin
+      climb  2027-01-07T06:00:00+01:00  2027-01-07T07:00:00+01:00    10     12       2
+      lift   2027-01-07T07:00:00+01:00  2027-01-07T08:00:00+01:00     7      8       1
+    Don't slide this timetable past a start of 2027-01-07T06:20:00+01:00. A later start may need different pauses.
+
+    """
+  expect_report(forecast, visit, expected)
+}
+
+test "if a timetable can't slide at all, its warning names the first start" with scenarios {
+  forecast = """
+    time,wind
+    2027-01-07T06:00:00Z,10
+    2027-01-07T07:00:00Z,10
+    2027-01-07T08:00:00Z,7
+    2027-01-07T09:00:00Z,7
+    2027-01-07T10:00:00Z,10
+
+    """
+  visit = """
+    step,duration,wind_limit,pause_limit,max_pause
+    climb,1h,12,15,
+    lift,1h,8,,
+    """
+  expected = """
+    1 range of workable start times.
+
+    Start any time from 2027-01-07T06:00:00Z to 2027-01-07T07:00:00Z.
+    Sample timetable, with a tightest margin of 1:
+      step     from                  to                    wind  limit  margin
+      climb    2027-01-07T06:00:00Z  2027-01-07T07:00:00Z    10     12       2
+      (pause)  2027-01-07T07:00:00Z  2027-01-07T08:00:00Z    10     15       5
+      lift     2027-01-07T08:00:00Z  2027-01-07T09:00:00Z     7      8       1
+    Don't slide this timetable past a start of 2027-01-07T06:00:00Z. A later start may need different pauses.
+
+    """
+  expect_report(forecast, visit, expected)
+}
+
+test "a timetable that slides through its range, pause and all, gets no warning" with scenarios {
+  forecast = """
+    time,wind
+    2027-01-07T06:00:00Z,7
+    2027-01-07T07:00:00Z,7
+    2027-01-07T07:30:00Z,7
+    2027-01-07T08:00:00Z,14
+    2027-01-07T09:00:00Z,7
+    2027-01-07T10:00:00Z,7
+    2027-01-07T10:30:00Z,7
+
+    """
+  visit = """
+    step,duration,wind_limit,pause_limit,max_pause
+    climb,1h,12,15,
+    lift,1h,8,,
+    """
+  expected = """
+    1 range of workable start times.
+
+    Start any time from 2027-01-07T06:00:00Z to 2027-01-07T06:30:00Z.
+    Sample timetable, with a tightest margin of 1:
+      step     from                  to                    wind  limit  margin
+      climb    2027-01-07T06:00:00Z  2027-01-07T07:00:00Z     7     12       5
+      (pause)  2027-01-07T07:00:00Z  2027-01-07T09:00:00Z    14     15       1
+      lift     2027-01-07T09:00:00Z  2027-01-07T10:00:00Z     7      8       1
+
+    """
+  expect_report(forecast, visit, expected)
+}
+
+test "a pause may be what stops a slide" with scenarios {
+  forecast = """
+    time,wind
+    2027-01-07T06:00:00Z,9
+    2027-01-07T07:00:00Z,9
+    2027-01-07T08:00:00Z,9
+    2027-01-07T08:10:00Z,9
+    2027-01-07T08:30:00Z,11
+    2027-01-07T09:00:00Z,7
+    2027-01-07T10:00:00Z,7
+    2027-01-07T11:00:00Z,7
+
+    """
+  visit = """
+    step,duration,wind_limit,pause_limit,max_pause
+    climb,1h,12,10,
+    rig,1h,12,,
+    lift,1h,8,,
+    """
+  expected = """
+    1 range of workable start times.
+
+    Start any time from 2027-01-07T06:00:00Z to 2027-01-07T08:00:00Z.
+    Sample timetable, with a tightest margin of 1:
+      step     from                  to                    wind  limit  margin
+      climb    2027-01-07T06:00:00Z  2027-01-07T07:00:00Z     9     12       3
+      (pause)  2027-01-07T07:00:00Z  2027-01-07T08:00:00Z     9     10       1
+      rig      2027-01-07T08:00:00Z  2027-01-07T09:00:00Z    11     12       1
+      lift     2027-01-07T09:00:00Z  2027-01-07T10:00:00Z     7      8       1
+    Don't slide this timetable past a start of 2027-01-07T06:10:00Z. A later start may need different pauses.
+
+    """
+  expect_report(forecast, visit, expected)
 }
 
 test "the whole report matches the slow model's" (seed: u64) with scenarios {
@@ -442,11 +637,7 @@ test "a forecast may end with CR LF, and a visit needs no final line break" with
       lift  2027-01-07T06:00:00Z  2027-01-07T08:00:00Z     7      8       1
 
     """
-  with_tool(() => {
-    write_file("forecast", forecast.replace("\n", "\r\n"))
-    write_file("visit", visit)
-    expect run_command("forecast visit") == CommandResult { stdout: expected }
-  })
+  expect_report(forecast.replace("\n", "\r\n"), visit, expected)
 }
 
 test "an empty forecast is refused, as is one cut after a line break in quotes" with scenarios {

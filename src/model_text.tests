@@ -1,7 +1,7 @@
 // The slow model's cases as files, and the report that they should get. It shares no code with the
 // program's reading or printing.
 import ./forecast { Forecast, Speed }
-import ./model { Case }
+import ./model { Activity, Case }
 
 fn time_text(half: Int) -> Text {
   expect half % 2 == 0
@@ -30,7 +30,8 @@ pub fn visit_file(case: Case) -> Text {
   text
 }
 
-fn row(forecast: Forecast, name: Str, from: Int, to: Int, limit: Speed) -> (Text, Speed) {
+fn row(forecast: Forecast, name: Str, activity: Activity) -> (Text, Speed) {
+  Activity { from, to, limit } = activity
   wind = List
       .filled_by(to - from, i => from + i)
       .filter_map(half => model.wind_in(forecast, half))
@@ -41,24 +42,29 @@ fn row(forecast: Forecast, name: Str, from: Int, to: Int, limit: Speed) -> (Text
 }
 
 // Each step begins as soon as it can, if the later ones are to follow.
-fn timetable(case: Case, first_start: Int) -> Text {
-  var rows = List<(Text, Speed)>(), start = first_start
+fn timetable(case: Case, first_start: Int, last_start: Int) -> Text {
+  var plan = List<(Text, Activity)>(), start = first_start
   for at, step in case.visit {
     end = start + 2 * step.duration
-    rows.push(row(case.forecast, "job{at}", start, end, step.limit))
+    plan.push(("job{at}", Activity { from: start, to: end, limit: step.limit }))
     if at == case.visit.size - 1 { break }
 
     start = model.workable_halves(case.forecast, case.visit[at + 1..])
         .first_where(next => model.may_follow(case.forecast, step, end, next))
       else panic("the start was workable")
     if start > end and step.pause is some(pause) {
-      rows.push(row(case.forecast, "(pause)", end, start, pause.limit))
+      plan.push(("(pause)", Activity { from: end, to: start, limit: pause.limit }))
     }
   }
 
+  rows = plan.map(((name, activity)) => row(case.forecast, name, activity))
+  stop = model.last_slid_start(case.forecast, plan.map(line => line.1))
+  warning = "Don't slide this timetable past a start of {time_text(stop)}. "
+    + "A later start may need different pauses.\n"
   "Sample timetable, with a tightest margin of {speed_text(rows.map(line => line.1).min())}:\n"
     + "step from to wind limit margin\n"
     + rows.map(line => line.0).join("")
+    + if stop < last_start { warning } else { "" }
 }
 
 // The report with single spaces between its words, or none if no start is workable.
@@ -76,7 +82,7 @@ pub fn report(case: Case) -> Text? {
       "\nStart any time from {time_text(first)} to {time_text(lasts[at])}.\n"
     }
 
-    text += timetable(case, first)
+    text += timetable(case, first, lasts[at])
   }
 
   text

@@ -36,6 +36,12 @@ pub fn heading(range_count: Size) -> Text {
   "{range_count.with_noun("range", "ranges")} of workable start times.\n"
 }
 
+fn slide_warning(zone: Zone, opening: Opening) -> Text {
+  if opening.slides_to == opening.starts.to { return "" }
+  "Don't slide this timetable past a start of {zone.time_text(opening.slides_to)}. "
+    + "A later start may need different pauses.\n"
+}
+
 pub fn opening_text(zone: Zone, steps: [Step], opening: Opening) -> Text {
   proved require opening.timetable.size == steps.size > 0
 
@@ -45,6 +51,7 @@ pub fn opening_text(zone: Zone, steps: [Step], opening: Opening) -> Text {
   margin = speed_text(opening.tightest_margin())
   "\nStart {starts}.\nSample timetable, with a tightest margin of {margin}:\n"
     + timetable_text(zone, steps, opening.timetable)
+    + slide_warning(zone, opening)
 }
 
 fn span_text(zone: Zone, span: Span) -> Text {

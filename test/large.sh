@@ -25,3 +25,21 @@ code=0
 timeout 30 "$PROGRAM" forecast.csv blocked.csv > out || code=$?
 [ "$code" = 1 ]
 grep -q 'Step 2, lift, is blocked' out
+
+# Each range now has a minute of starts, and all of them wait for one calm that lasts half a year.
+# That's the most work that slides can take. Only the last range runs on into the calm, and its
+# timetable, with a pause of two minutes, stops two minutes short of the last start.
+awk -F, -v OFS=, 'NR > 1 { count = NR - 2; $2 = count >= 262803 ? 1 : count % 4 == 3 ? 14 : 10 } 1' \
+  forecast.csv > calm.csv
+timeout 30 "$PROGRAM" calm.csv visit.csv > out
+[ "$(head -n 1 out)" = '65,701 ranges of workable start times.' ]
+[ "$(grep -c "^Don't slide" out)" = 1 ]
+tail -n 1 out | grep -q 'past a start of 2027-12-31T23:54:00Z'
+
+# A cut is found however far down it is.
+printf '2028-01-01T00:00:00Z,1' >> calm.csv
+code=0
+timeout 30 "$PROGRAM" calm.csv visit.csv > out 2> err || code=$?
+[ "$code" = 2 ]
+[ ! -s out ]
+grep -q 'calm.csv: line 525602: .* cut short' err
