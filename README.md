@@ -89,6 +89,9 @@ If there's a workable start:
   and within the limit for what it's doing.
 - A timetable's winds are the highest readings that count, and its tightest margin is the least that
   any of its steps or pauses has to spare.
+- A timetable stays safe, pauses included, at every point as it slides to the latest start that's
+  found for it. That start is in its range. If it's before the range's end, the timetable is unsafe
+  half a second past it.
 
 If there's none:
 - Something is always found to blame, and never for a visit that's workable.
@@ -110,8 +113,9 @@ what's to blame, are also proved to end.
 ## What's only tested
 - Reading the options and the files, including that a mistake is refused and that no row is lost.
   The message for a cut forecast is tested by cutting one at every byte inside its lines.
-- The report's words, times and numbers, and the exit codes. Reports of workable starts are compared
-  word for word with a slow model's, on generated files. Those of blocked visits have examples.
+- The report's words, times and numbers, including that a slide which stops short gets its warning,
+  and the exit codes. Reports of workable starts are compared word for word with a slow model's, on
+  generated files. Those of blocked visits have examples.
 - How much of the forecast a step loses to each cause, against the same model.
 - Speed. A year of samples at one a minute, with a visit of a few steps, takes about a second.
 

@@ -1,5 +1,5 @@
 // The wind forecast, and the rule for which parts of it are safe.
-import ./times { Half, Seconds, Span, Time }
+import ./times { Half, Seconds, Span, Time, are_apart }
 
 // Speeds are exact, so that a reading that equals a limit is always within it.
 pub type Speed = Decimal(3)
@@ -145,9 +145,13 @@ pub fn Forecast.windows(self, limit: Speed) -> List<Span> {
     }
   }
 
+  claim are_apart(result)
+
   var windows = List<Span>(), first = 0
   for last in 0..@samples.size {
     invariant 0 <= first <= last
+    invariant are_apart(windows)
+    invariant every window in windows { first == @samples.size or window.to < @samples[first].time }
     invariant every stretch in first..last { @is_usable(stretch, limit) }
     invariant every window in windows { @is_safe(2 * window.from, 2 * window.to, limit) }
     invariant every from: Half, to: Half {

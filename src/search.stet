@@ -52,6 +52,17 @@ fn ends_before(forecast: Forecast, step: Step, next_starts: TimeSet) -> TimeSet 
       == any window in windows { covers(waits_inside(window, pause, next_starts), end) }
   }
 
+  // A wait that stays inside its window is one that the step allows.
+  prove every window in windows {
+    every end: Half {
+      if covers(waits_inside(window, pause, next_starts), end) {
+        any next: Half {
+          step.can_wait(forecast, end, next) and covers(next_starts.spans, next)
+        }
+      }
+    }
+  }
+
   next_starts.including(waits)
 }
 

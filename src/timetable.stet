@@ -2,7 +2,7 @@
 // timetable and its tightest margin.
 import ./forecast { Forecast, Speed }
 import ./search
-import ./times { Half, Span, Time, TimeSet, covers }
+import ./times { Half, Span, Time, TimeSet, are_apart, covers }
 import ./visit { Step, Visit, can_finish }
 
 // A time of working or pausing, with the limit that applies and the highest reading that counts.
@@ -125,21 +125,76 @@ fn timetable_from(forecast: Forecast, visit: Visit, starts: [TimeSet], start: Ti
   slots
 }
 
-// Returns how far a period can slide before it leaves its window, among those for its limit.
-fn Period.slack(self, windows: [Span]) -> Int {
+// Whether the period is safe if it's moved later by `shift` half seconds.
+spec fn Period.is_safe_slid(self, forecast: Forecast, shift: Int) -> Bool {
+  forecast.is_safe(2 * @from + shift, 2 * @to + shift, @limit)
+}
+
+spec fn Slot.is_safe_slid(self, forecast: Forecast, shift: Int) -> Bool {
+  @work.is_safe_slid(forecast, shift)
+    and if @pause is some(pause) { pause.is_safe_slid(forecast, shift) }
+}
+
+// The shift, in half seconds, that takes the timetable to `slides_to`.
+spec fn Opening.last_shift(self) -> Int { 2 * @slides_to - 2 * @starts.from }
+
+// Whether the first `count` slots are safe all the way to `slides_to`.
+spec fn Opening.slides_safely(self, forecast: Forecast, count: Int) -> Bool {
+  every at, slot in @timetable {
+    every shift: Half {
+      if at < count and 0 <= shift <= @last_shift() { slot.is_safe_slid(forecast, shift) }
+    }
+  }
+}
+
+// Whether `slides_to` is the range's last start, or else a slot is unsafe half a second past it.
+spec fn Opening.slides_fully(self, forecast: Forecast) -> Bool {
+  @slides_to == @starts.to
+    or any slot in @timetable { not slot.is_safe_slid(forecast, @last_shift() + 1) }
+}
+
+// Returns how many seconds a period can slide before it leaves its window.
+fn Period.slack(self, forecast: Forecast, windows: [Span]) -> Int {
+  proved require @is_safe_slid(forecast, 0) and are_apart(windows)
+  proved require every from: Half, to: Half {
+    if from < to {
+      forecast.is_safe(from, to, @limit)
+        == any window in windows { window.holds(from) and window.holds(to) }
+    }
+  }
+
+  claim result >= 0 and not @is_safe_slid(forecast, 2 * result + 1)
+  claim every shift: Half {
+    if 0 <= shift <= 2 * result { @is_safe_slid(forecast, shift) }
+  }
+
   windows[windows.partition_point(window => window.to < @to)].to - @to
 }
 
 // Brings each opening's `slides_to` back to what step number `at` and its pause allow. It takes all
 // the openings at once, so that the step's windows are only found once.
 fn limit_slides(forecast: Forecast, steps: [Step], at: Size, edit openings: [Opening]) {
+  proved require at < steps.size and every opening in openings {
+    is_timetable(forecast, steps, opening.timetable)
+      and opening.slides_safely(forecast, at)
+      and opening.slides_fully(forecast)
+  }
+
+  claim every opening in openings {
+    opening.slides_safely(forecast, at + 1) and opening.slides_fully(forecast)
+  }
+
+  claim every i, before in old openings {
+    openings[i].starts == before.starts and openings[i].timetable == before.timetable
+  }
+
   step = steps[at]
   work_windows = forecast.windows(step.limit)
   pause_windows = if step.pause is some(pause) { forecast.windows(pause.limit) } else { [] }
   for edit opening in openings {
     slot = opening.timetable[at]
-    var slack = slot.work.slack(work_windows)
-    if slot.pause is some(pause) { slack = min(slack, pause.slack(pause_windows)) }
+    var slack = slot.work.slack(forecast, work_windows)
+    if slot.pause is some(pause) { slack = min(slack, pause.slack(forecast, pause_windows)) }
     opening.slides_to = min(opening.slides_to, opening.starts.from + slack)
   }
 }
@@ -173,6 +228,12 @@ pub fn find_openings(forecast: Forecast, visit: Visit) -> List<Opening> {
     every at, slot in opening.timetable { slot.is_prompt(forecast, visit, at) }
   }
 
+  // All its steps and pauses can slide as far as it says. If that's short of the range's end, they
+  // can go no further.
+  claim every opening in result {
+    opening.slides_safely(forecast, visit.size) and opening.slides_fully(forecast)
+  }
+
   starts = search.starts_by_step(forecast, visit)
   if starts[0].spans.is_empty() { return [] }
 
@@ -181,7 +242,18 @@ pub fn find_openings(forecast: Forecast, visit: Visit) -> List<Opening> {
     Opening { starts: span, timetable, slides_to: span.to }
   })
 
-  for at in 0..visit.size { limit_slides(forecast, visit, at, edit openings) }
+  spec unlimited = openings
+  for at in 0..visit.size {
+    invariant every opening in openings {
+      opening.slides_safely(forecast, at) and opening.slides_fully(forecast)
+    }
+
+    invariant openings.size == unlimited.size and every i, before in unlimited {
+      openings[i].starts == before.starts and openings[i].timetable == before.timetable
+    }
+
+    limit_slides(forecast, visit, at, edit openings)
+  }
 
   openings
 }
@@ -207,7 +279,7 @@ pub fn Opening.tightest_margin(self) -> Speed {
   @timetable.map(slot => slot.margin()).min() else panic("a timetable has a slot")
 }
 
-// The two harms, put without the terms that the search is proved against. The first is that the
+// The three harms, put without the terms that the search is proved against. The first is that the
 // planner isn't shown a start, though somebody could draw up a timetable for it.
 pub proof fn no_start_is_missed(forecast: Forecast, visit: Visit, slots: [Slot]) {
   require is_timetable(forecast, visit, slots)
@@ -245,6 +317,41 @@ pub proof fn crew_is_never_exposed(forecast: Forecast, visit: Visit, slots: [Slo
     // A second in a slot that isn't work is part of its pause.
     safe_time_is_calm(forecast, slots[at].work.to, slots[at].end(), pause.limit, second)
   }
+}
+
+// The third is that the same happens to a crew that does everything `delay` seconds later than its
+// timetable says, though it started no later than the planner was told that it could.
+pub proof fn late_crew_is_never_exposed(
+  forecast: Forecast,
+  visit: Visit,
+  opening: Opening,
+  delay: Size,
+  second: Time,
+) {
+  require find_openings(forecast, visit).has(opening)
+  require opening.timetable[0].work.from + delay <= opening.slides_to
+  claim every at, slot in opening.timetable {
+    (if slot.work.from <= second - delay < slot.work.to {
+      is_calm(forecast, second, visit[at].limit)
+    })
+      and if slot.work.to <= second - delay < slot.end() {
+        visit[at].pause is some(pause) and is_calm(forecast, second, pause.limit)
+      }
+  } by {
+    if slot.work.from <= second - delay < slot.work.to {
+      safe_time_is_calm(
+        forecast,
+        slot.work.from + delay,
+        slot.work.to + delay,
+        slot.work.limit,
+        second,
+      )
+    } else if slot.pause is some(pause) and pause.from <= second - delay < pause.to {
+      safe_time_is_calm(forecast, pause.from + delay, pause.to + delay, pause.limit, second)
+    }
+  }
+
+  prove every slot in opening.timetable { slot.is_safe_slid(forecast, 2 * delay) }
 }
 
 spec fn is_calm(forecast: Forecast, second: Int, limit: Speed) -> Bool {
