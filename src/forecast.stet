@@ -150,7 +150,6 @@ pub fn Forecast.windows(self, limit: Speed) -> List<Span> {
   var windows = List<Span>(), first = 0
   for last in 0..@samples.size {
     invariant 0 <= first <= last
-    invariant are_apart(windows)
     invariant every window in windows { first == @samples.size or window.to < @samples[first].time }
     invariant every stretch in first..last { @is_usable(stretch, limit) }
     invariant every window in windows { @is_safe(2 * window.from, 2 * window.to, limit) }

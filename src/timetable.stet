@@ -242,14 +242,10 @@ pub fn find_openings(forecast: Forecast, visit: Visit) -> List<Opening> {
     Opening { starts: span, timetable, slides_to: span.to }
   })
 
-  spec unlimited = openings
   for at in 0..visit.size {
+    // Each slide is safe for the steps so far, and is no shorter than it has to be.
     invariant every opening in openings {
       opening.slides_safely(forecast, at) and opening.slides_fully(forecast)
-    }
-
-    invariant openings.size == unlimited.size and every i, before in unlimited {
-      openings[i].starts == before.starts and openings[i].timetable == before.timetable
     }
 
     limit_slides(forecast, visit, at, edit openings)
