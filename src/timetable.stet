@@ -235,7 +235,7 @@ pub fn find_openings(forecast: Forecast, visit: Visit) -> List<Opening> {
   }
 
   starts = search.starts_by_step(forecast, visit)
-  if starts[0].spans.is_empty() { return [] }
+  if starts[0].spans.is_empty() { return [] }  // This saves finding each step's windows again.
 
   var openings = starts[0].spans.map(span => {
     timetable = timetable_from(forecast, visit, starts, span.from)
