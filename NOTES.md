@@ -16,6 +16,12 @@ None.
 9. I can safely slide a timetable to any start up to the one in its warning, or to the end of its
    range if it has none. To slide it is to move all its steps and pauses later by the same amount.
 10. A warning never stops me early: just past the start that it names, the slid timetable is unsafe.
+11. No start that I'm shown in a range, and no timetable slid as far as I'm told it can go, has my
+    crew out before its shift begins or after it ends.
+12. I'm shown every start from which the visit can be safely finished inside the shift.
+13. The overtime that I'm quoted is enough to finish safely, and no less would do.
+
+With a roster, rules 3, 6 and 10 hold for each shift, with time outside it counted as unsafe.
 
 ## Other rules
 - A step or pause that begins or ends exactly on a sample doesn't touch the stretch on the other side.
@@ -45,14 +51,25 @@ None.
   mistake in it. A CR alone isn't a line break. An empty forecast is refused for having no header,
   and a whole one in UTF-16, with its byte-order mark, for not being UTF-8.
 - Column names ignore case, and spaces around a cell are dropped, but are refused outside its quotes.
-- An unknown column in a visit is refused, since it may be a misspelled `max_pause`. In either file,
+- An unknown column in a visit is refused, since it may be a misspelled `max_pause`. In any file,
   a column that's read can't be named twice.
 - A quoted cell may have several lines. But it's refused if a part of it, between commas or line
-  breaks, is a time in a forecast or a duration in a visit, since stray quotes may have swallowed
-  a row.
-- The report writes each time with the offset of the last sample that isn't after it.
+  breaks, is a time in a forecast or a roster, or a duration in a visit, since stray quotes may have
+  swallowed a row.
+- With no roster, the report writes each time with the offset of the last sample that isn't after it.
 - The clock is never read, so starts in the past are listed if the forecast covers them.
 - With no workable start, every step that fits nowhere on its own is named. If each of them fits, the
   first that can't follow the earlier ones is named, with its nearest miss on each side.
 - A stretch that's both an overlong gap and has a bad reading is blamed on the gap, and one with both
   a missing and a high reading on the missing one.
+- A roster is refused for an empty name, a `to` that isn't after its `from`, an unknown column or
+  having no shifts. Mistakes in the forecast and the visit come first.
+- The end of a shift is blamed unless something else is in the way earlier. So it wins a tie with a
+  bad stretch or the forecast's end, and it's blamed for a step that would begin just as the shift
+  ends, even partway through a bad stretch. A bad stretch is named by its own two samples.
+- A shift's losses count only the time that's inside both the shift and the forecast.
+- If the forecast covers no length of a shift, or has fewer than two samples, that's the only reason
+  given. A shift inside an overlong gap is covered, and is lost to the gap.
+- Overtime is for the earliest start, at or after `from` and before `to`, that would work with no
+  roster. It runs from `to` until the finish, however long, and whatever other shifts there are.
+- The counts in `Workable shifts: 1 of 1000.` have no commas.
