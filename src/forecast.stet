@@ -1,5 +1,5 @@
 // The wind forecast, and the rule for which parts of it are safe.
-import ./times { Half, Seconds, Span, Time, are_apart }
+import ./times { Half, Hours, Seconds, Span, Time, are_apart }
 
 // Speeds are exact, so that a reading that equals a limit is always within it.
 pub type Speed = Decimal(3)
@@ -13,13 +13,16 @@ pub spec fn is_rising(samples: [Sample]) -> Bool {
   }
 }
 
-// Stretch number i is the time between samples i and i + 1.
+// Stretch number i is the time between samples i and i + 1. The lists are frozen so that every
+// shift can share them.
 pub type Forecast {
-  pub readonly samples: List<Sample>,
+  pub readonly samples: Frozen<List<Sample>>,
   pub readonly max_gap: Seconds,
+  // If there's a shift, the time outside it is unsafe.
+  pub readonly shift: Hours?,
   // The highest reading in each full block of samples. Many timetables may share one long pause,
   // and without this each of them would read all of its samples again.
-  block_peaks: List<Speed?>,
+  block_peaks: Frozen<List<Speed?>>,
 }
   claim is_rising(@samples)
   claim @block_peaks.size == @samples.size / block_size
@@ -55,22 +58,26 @@ fn highest_wind(samples: [Sample], first: Size, end: Size) -> Speed? {
 pub data OutOfOrder {}
 
 pub fn Forecast.new(max_gap: Seconds) -> Forecast {
-  claim result.samples.is_empty() and result.max_gap == max_gap
+  claim result.samples.is_empty() and result.max_gap == max_gap and result.shift is none
 
-  Forecast { samples: [], max_gap, block_peaks: [] }
+  Forecast { samples: Frozen.of([]), max_gap, shift: none, block_peaks: Frozen.of([]) }
 }
 
 pub fn Forecast.add(edit self, sample: Sample) {
   claim succeeds == every earlier in old @samples { earlier.time < sample.time }
   claim @samples == if succeeds { old @samples + [sample] } else { old @samples }
-  claim @max_gap == old @max_gap
+  claim @max_gap == old @max_gap and @shift == old @shift
 
   if @samples.last() is some(last) and sample.time <= last.time { fail OutOfOrder {} }
-  @samples.push(sample)
+  @samples.edit_value(samples => samples.push(sample))
   if @samples.size % block_size == 0 {
-    @block_peaks.push(highest_wind(@samples, @samples.size - block_size, @samples.size))
+    peak = highest_wind(@samples, @samples.size - block_size, @samples.size)
+    @block_peaks.edit_value(peaks => peaks.push(peak))
   }
 }
+
+// Returns the same forecast, for a crew that can only be out during `hours`.
+pub fn Forecast.during(self, hours: Hours) -> Forecast { Forecast { ..self, shift: hours } }
 
 pub fn Forecast.has_begun_by(self, time: Time) -> Bool {
   not @samples.is_empty() and @samples[0].time <= time
@@ -94,10 +101,17 @@ pub spec fn Forecast.is_usable(self, stretch: Int, limit: Speed) -> Bool {
     and @samples[stretch + 1].time - @samples[stretch].time <= @max_gap
 }
 
-// The spec's rule: the time is inside the forecast, and every stretch that it touches is usable.
+pub spec fn Forecast.is_on_shift(self, half: Int) -> Bool {
+  if @shift is some(hours) { hours.holds(half) } else { true }
+}
+
+// The spec's rule: the time is inside the forecast and any shift, and every stretch that it touches
+// is usable.
 pub spec fn Forecast.is_safe(self, from: Int, to: Int, limit: Speed) -> Bool {
   @samples.size > 0
     and 2 * @samples[0].time <= from < to <= 2 * @samples[@samples.size - 1].time
+    and @is_on_shift(from)
+    and @is_on_shift(to)
     and every stretch in 0..@samples.size - 1 {
       if @touches(stretch, from, to) { @is_usable(stretch, limit) }
     }
@@ -136,7 +150,26 @@ pub fn Forecast.hazard(self, stretch: Size, limit: Speed) -> Hazard? {
   if wind > limit { :high_wind(wind) } else { none }
 }
 
-// Returns the unbroken runs of usable stretches.
+// Returns `(begin, end)`, where the samples numbered `begin..end` are those at the ends of the
+// stretches that the shift touches. With no shift, that's all of them.
+pub fn Forecast.shift_samples(self) -> (Size, Size) {
+  hours = @shift else return (0, @samples.size)
+  begin = @samples.partition_point(sample => sample.time <= hours.from) - 1
+  end = @samples.partition_point(sample => sample.time < hours.to) + 1
+  (max(begin, 0), min(end, @samples.size))
+}
+
+// Returns the part of the shift that's between two of those samples.
+pub fn Forecast.time_between(self, first: Size, last: Size) -> Span {
+  proved require @shift_samples().0 <= first < last < @shift_samples().1
+
+  from = @samples[first].time
+  to = @samples[last].time
+  hours = @shift else return Span { from, to }
+  Span { from: max(from, hours.from), to: min(to, hours.to) }
+}
+
+// Returns the unbroken runs of usable stretches, as far as they're inside the shift.
 pub fn Forecast.windows(self, limit: Speed) -> List<Span> {
   // Some time is safe exactly when it lies inside one window.
   claim every from: Half, to: Half {
@@ -147,23 +180,21 @@ pub fn Forecast.windows(self, limit: Speed) -> List<Span> {
 
   claim are_apart(result)
 
-  var windows = List<Span>(), first = 0
-  for last in 0..@samples.size {
-    invariant 0 <= first <= last
-    invariant every window in windows { first == @samples.size or window.to < @samples[first].time }
+  (begin, end) = @shift_samples()
+  var windows = List<Span>(), first = begin
+  for last in begin..end {
+    invariant begin <= first <= last
+    invariant every window in windows { first == end or window.to < @samples[first].time }
     invariant every stretch in first..last { @is_usable(stretch, limit) }
     invariant every window in windows { @is_safe(2 * window.from, 2 * window.to, limit) }
     invariant every from: Half, to: Half {
-      if @is_safe(from, to, limit) and (first == @samples.size or from < 2 * @samples[first].time) {
+      if @is_safe(from, to, limit) and (first == end or from < 2 * @samples[first].time) {
         any window in windows { window.holds(from) and window.holds(to) }
       }
     }
 
-    if last < @samples.size - 1 and @hazard(last, limit) is none { continue }
-    if first < last {
-      windows.push(Span { from: @samples[first].time, to: @samples[last].time })
-    }
-
+    if last < end - 1 and @hazard(last, limit) is none { continue }
+    if first < last { windows.push(@time_between(first, last)) }
     first = last + 1
   }
 

@@ -1,4 +1,4 @@
-import ./helpers { every_ten, spans }
+import ./helpers { every_ten, hours, spans }
 
 test "a stretch needs both of its samples within the limit" {
   expect every_ten([5, 5, 9, 5, 5, 5]).windows(8) == spans([(0, 10), (30, 50)])
@@ -18,6 +18,25 @@ test "a gap is unsafe once it's longer than the maximum" {
   for time in [0, 10, 21, 25] { forecast.add(Sample { time, wind: 0 }) }
   expect forecast.windows(8) == spans([(0, 10), (21, 25)])
   expect forecast.hazard(1, 8) == :long_gap
+}
+
+test "windows are cut off at a shift's ends, even between samples" {
+  forecast = every_ten([5, 5, 5, 9, 5, 5, 5])
+  expect forecast.during(hours(3, 47)).windows(8) == spans([(3, 20), (40, 47)])
+  expect forecast.during(hours(12, 13)).windows(8) == spans([(12, 13)])
+  expect forecast.during(hours(-5, 99)).windows(8) == forecast.windows(8)
+}
+
+test "a shift that only touches a window has none of it" {
+  (from, to) = each((-5, 0), (20, 40), (60, 65))
+  expect every_ten([5, 5, 5, 9, 5, 5, 5]).during(hours(from, to)).windows(8).is_empty()
+}
+
+test "a stretch that's partly in a shift is judged by both its readings and its whole length" {
+  var forecast = every_ten([9, 5, 5])
+  forecast.add(Sample { time: 31, wind: 5 })
+  expect forecast.during(hours(9, 21)).windows(8) == spans([(10, 20)])
+  expect forecast.during(hours(9, 21)).peak(9, 20, 9) == 9
 }
 
 test "high wind is named by the stretch's higher reading, whichever end that's at" {

@@ -1,9 +1,11 @@
 // Short ways to write test data.
 import ./forecast { Forecast, Sample, Speed }
-import ./times { Seconds, Span, Time }
+import ./times { Hours, Seconds, Span, Time }
 import ./visit { Pause, Step }
 
 pub fn spans(ends: [(Time, Time)]) -> List<Span> { ends.map(((from, to)) => Span { from, to }) }
+
+pub fn hours(from: Time, to: Time) -> Hours { Span { from, to } }
 
 // A forecast with a sample every 10 seconds from time 0.
 pub fn every_ten(winds: [Speed?]) -> Forecast {

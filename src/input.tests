@@ -14,7 +14,7 @@ const visit_file: Str = """
   """
 
 test "a forecast may have other columns, any offsets and missing readings" {
-  expect read_forecast(forecast_file, 3600).0.samples == [
+  expect read_forecast(forecast_file, 3600).0.samples.value == [
     Sample { time: 0, wind: 7.5 },
     Sample { time: 600, wind: none },
     Sample { time: 1200, wind: none },
@@ -194,7 +194,7 @@ test "a column that's named twice is refused, since either might be meant" {
 
 test "a forecast may have a quality flag beside each of its readings" {
   forecast = "time,wind,quality,gust,quality\n1970-01-01T00:00:00Z,7.5,good,9,poor\n"
-  expect read_forecast(forecast, 3600).0.samples == [Sample { time: 0, wind: 7.5 }]
+  expect read_forecast(forecast, 3600).0.samples.value == [Sample { time: 0, wind: 7.5 }]
 }
 
 test "other columns never change a forecast, whatever they're called" (extras: List<(u8, u8)>) {
@@ -206,7 +206,7 @@ test "other columns never change a forecast, whatever they're called" (extras: L
     row.insert(at, "{position}")
   }
 
-  expect read_forecast("{header.join(",")}\n{row.join(",")}\n", 3600).0.samples
+  expect read_forecast("{header.join(",")}\n{row.join(",")}\n", 3600).0.samples.value
     == [Sample { time: 0, wind: 7.5 }]
 }
 

@@ -3,6 +3,7 @@
 // between the whole seconds that the search works with.
 import random
 import ./forecast { Forecast, Sample, Speed }
+import ./times { Hours, Span }
 import ./visit { Pause, Step, Visit }
 
 pub data Case { forecast: Forecast, visit: Visit }
@@ -13,6 +14,19 @@ const max_gap = 4
 pub fn cases(seed: u64) -> List<Case> {
   var rng = random.new(seed)
   List.filled_by(20, _ => Case { forecast: draw_forecast(edit rng), visit: draw_visit(edit rng) })
+}
+
+// The same cases, followed by each of them in a shift.
+pub fn cases_with_shifts(seed: u64) -> List<Case> {
+  var rng = random.new(~seed)
+  whole = cases(seed)
+  whole + whole.map(case => Case { ..case, forecast: case.forecast.during(draw_hours(edit rng)) })
+}
+
+// A shift may reach past either end of the forecast, or miss it altogether.
+pub fn draw_hours(edit rng: random.Rng) -> Hours {
+  from = rng.below(25) - 5
+  Span { from, to: from + 1 + rng.below(25) }
 }
 
 // Few of those have steps that each fit but can't follow each other, so these all do.
@@ -61,8 +75,14 @@ pub fn halves(forecast: Forecast) -> List<Int> {
   List.filled_by(2 * (forecast.samples.last()?.time else 0) + 5, half => half - 2)
 }
 
-// The higher reading around the half second that begins at `half`, or none if it's unknown.
+pub fn is_off_shift(forecast: Forecast, half: Int) -> Bool {
+  forecast.shift is some(hours) and (half < 2 * hours.from or half >= 2 * hours.to)
+}
+
+// The higher reading around the half second that begins at `half`, or none if it's unknown or
+// outside the shift.
 pub fn wind_in(forecast: Forecast, half: Int) -> Speed? {
+  if is_off_shift(forecast, half) { return none }
   before = try forecast.samples.last_where(sample => 2 * sample.time <= half)
   after = try forecast.samples.first_where(sample => 2 * sample.time > half)
   if after.time - before.time > max_gap { return none }

@@ -20,6 +20,9 @@ pub fn Span.length(self) -> Int { @to - @from }
 
 pub spec fn Span.holds(self, half: Int) -> Bool { 2 * @from <= half <= 2 * @to }
 
+// When a shift begins and ends.
+pub type Hours = Span where it.from < it.to
+
 pub spec fn covers(spans: [Span], half: Int) -> Bool {
   any span in spans { span.holds(half) }
 }

@@ -47,7 +47,7 @@ test "two ranges may be only a second apart" {
 }
 
 test "the ranges match a model that tries every half second" (seed: u64) {
-  for case in model.cases(seed) {
+  for case in model.cases_with_shifts(seed) {
     openings = find_openings(case.forecast, case.visit)
     found = model.halves(case.forecast).filter(half => {
       openings.any(opening => 2 * opening.starts.from <= half <= 2 * opening.starts.to)
@@ -71,7 +71,7 @@ fn least_to_spare(case: model.Case, timetable: [Slot]) -> Speed? {
 }
 
 test "the margin is the least that any half second has to spare" (seed: u64) {
-  for case in model.cases(seed) {
+  for case in model.cases_with_shifts(seed) {
     for opening in find_openings(case.forecast, case.visit) {
       expect least_to_spare(case, opening.timetable) == opening.tightest_margin()
     }
@@ -115,7 +115,7 @@ fn activities(visit: Visit, timetable: [Slot]) -> List<model.Activity> {
 }
 
 test "a timetable slides as far as in a model that tries every half second" (seed: u64) {
-  for case in model.cases(seed) {
+  for case in model.cases_with_shifts(seed) {
     for opening in find_openings(case.forecast, case.visit) {
       rows = activities(case.visit, opening.timetable)
       expect 2 * opening.slides_to == model.last_slid_start(case.forecast, rows)
