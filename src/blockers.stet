@@ -3,18 +3,24 @@ import ./forecast { Forecast, Hazard, Speed }
 import ./times { Half, Span, Time, TimeSet, covers }
 import ./visit { Pause, Step, Visit, can_reach, directions_agree, is_reachable, is_workable }
 
-pub type Obstacle = stretch(Span, Hazard) | end_of_forecast(Time)
+pub type Obstacle = stretch(Span, Hazard) | end_of_forecast(Time) | end_of_shift(Time)
 
 spec fn Obstacle.from(self) -> Int {
   match self {
     :stretch(span, _) => span.from
-    :end_of_forecast(end) => end
+    :end_of_forecast(end) | :end_of_shift(end) => end
   }
+}
+
+// The end of a shift wins a tie, so anything else has to be in the way before it.
+spec fn Obstacle.yields_to_shift(self, forecast: Forecast, start: Time) -> Bool {
+  self is :end_of_shift(_) or if forecast.shift is some(hours) { max(@from(), start) < hours.to }
 }
 
 // Whether the forecast really has this obstacle after `start`, with only safe time before it.
 spec fn Obstacle.is_first_after(self, forecast: Forecast, start: Time, limit: Speed) -> Bool {
   samples = forecast.samples
+  if not @yields_to_shift(forecast, start) { return false }
   (@from() <= start or forecast.is_safe(2 * start, 2 * @from(), limit)) and match self {
     :stretch(span, hazard) => start < span.to and any stretch in 0..samples.size - 1 {
       span.from == samples[stretch].time
@@ -22,6 +28,7 @@ spec fn Obstacle.is_first_after(self, forecast: Forecast, start: Time, limit: Sp
         and forecast.is_spoiled_by(stretch, limit, hazard)
     }
     :end_of_forecast(end) => samples.size > 0 and end == samples[samples.size - 1].time
+    :end_of_shift(end) => forecast.shift is some(hours) and end == hours.to
   }
 }
 
@@ -35,9 +42,13 @@ fn obstacle_after(forecast: Forecast, start: Time, limit: Speed) -> Obstacle {
   require forecast.has_begun_by(start)
   claim result.is_first_after(forecast, start, limit)
 
+  // A bad stretch may have begun by then, but it wasn't in the way any earlier.
+  if forecast.shift is some(hours) and hours.to <= start { return :end_of_shift(hours.to) }
+
   samples = forecast.samples
   first = samples.partition_point(sample => sample.time <= start) - 1
-  for stretch in first..samples.size - 1 {
+  (_, end) = forecast.shift_samples()
+  for stretch in first..end - 1 {
     // Nothing has been in the way so far, so the next hazard is the first.
     invariant every done in first..stretch { forecast.is_usable(done, limit) }
 
@@ -46,17 +57,20 @@ fn obstacle_after(forecast: Forecast, start: Time, limit: Speed) -> Obstacle {
     }
   }
 
-  :end_of_forecast(samples[samples.size - 1].time)
+  last = samples[samples.size - 1].time
+  if forecast.shift is some(hours) and hours.to <= last { return :end_of_shift(hours.to) }
+  :end_of_forecast(last)
 }
 
-// How many seconds of the forecast are lost to each kind of hazard.
+// How many seconds of the forecast, inside any shift, are lost to each kind of hazard.
 pub data Losses { high_wind: Int = 0, missing_readings: Int = 0, long_gaps: Int = 0 }
 
 fn losses_under(forecast: Forecast, limit: Speed) -> Losses {
   var losses = Losses {}
-  for stretch in 0..forecast.samples.size - 1 {
+  (begin, end) = forecast.shift_samples()
+  for stretch in begin..end - 1 {
     hazard = forecast.hazard(stretch, limit) else continue
-    length = forecast.samples[stretch + 1].time - forecast.samples[stretch].time
+    length = forecast.time_between(stretch, stretch + 1).length()
     match hazard {
       :high_wind(_) => losses.high_wind += length
       :missing_reading => losses.missing_readings += length
@@ -375,13 +389,18 @@ fn first_mismatch(forecast: Forecast, steps: Visit) -> Mismatch? {
   none
 }
 
-pub type Blocker = too_few_samples | misfits(List<Misfit>) | mismatch(Mismatch)
+pub type Blocker = too_few_samples | uncovered_shift | misfits(List<Misfit>) | mismatch(Mismatch)
 
 // Returns none if nothing blocks the visit.
 pub fn find(forecast: Forecast, visit: Visit) -> Blocker? {
   claim terminates
   claim (result is none) == is_workable(forecast, visit)
-  claim (result is some(:too_few_samples)) == (forecast.samples.size < 2)
+  claim (result is some(:too_few_samples)) == (forecast.shift is none and forecast.samples.size < 2)
+  claim (result is some(:uncovered_shift))
+    == (forecast.shift is some(hours)
+      and (forecast.samples.size < 2
+        or hours.to <= forecast.samples[0].time
+        or forecast.samples[forecast.samples.size - 1].time <= hours.from))
 
   // The steps that fit nowhere are all named, once each and in order, and no others are.
   claim if result is some(:misfits(named)) {
@@ -394,7 +413,10 @@ pub fn find(forecast: Forecast, visit: Visit) -> Blocker? {
   }
 
   proof directions_agree(forecast, visit)
-  if forecast.samples.size < 2 { return :too_few_samples }
+  (begin, end) = forecast.shift_samples()
+  if end - begin < 2 {
+    return if forecast.shift is none { :too_few_samples } else { :uncovered_shift }
+  }
 
   var misfits = List<Misfit>()
   for at in 0..visit.size {

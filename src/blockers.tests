@@ -1,5 +1,5 @@
 import ./forecast { Sample }
-import ./helpers { every_ten, step }
+import ./helpers { every_ten, hours, step }
 import ./model { has_start }
 
 fn span(from: Time, to: Time) -> Span { Span { from, to } }
@@ -15,6 +15,42 @@ test "a misfit has its longest window, what ends that, and the time lost to each
     at: 0,
     longest: (span(30, 50), :stretch(span(50, 60), :missing_reading)),
     losses: Losses { high_wind: 20, missing_readings: 10, long_gaps: 15 },
+  }
+}
+
+test "a misfit's window and losses keep to the shift, but a bad stretch has its own samples" {
+  forecast = every_ten([9, 5, 5, none, 5]).during(hours(7, 25))
+  expect misfit(forecast, [step(11, 5)], 0) == Misfit {
+    at: 0,
+    longest: (span(10, 20), :stretch(span(20, 30), :missing_reading)),
+    losses: Losses { high_wind: 3, missing_readings: 5 },
+  }
+}
+
+test "the end of a shift wins a tie with a bad stretch or the forecast's end" {
+  gusty = every_ten([5, 5, 9])
+  expect obstacle_after(gusty.during(hours(0, 10)), 0, 8) == :end_of_shift(10)
+  expect obstacle_after(gusty.during(hours(0, 11)), 0, 8) == :stretch(span(10, 20), :high_wind(9))
+  expect obstacle_after(gusty.during(hours(0, 20)), 0, 9) == :end_of_shift(20)
+  expect obstacle_after(gusty.during(hours(0, 21)), 0, 9) == :end_of_forecast(20)
+}
+
+test "a step that would begin as the shift ends runs into that, even inside a bad stretch" {
+  forecast = every_ten([5, 5, 9]).during(hours(0, 15))
+  expect obstacle_after(forecast, 14, 8) == :stretch(span(10, 20), :high_wind(9))
+  expect obstacle_after(forecast, 15, 8) == :end_of_shift(15)
+}
+
+test "a shift is uncovered only if no length of it is between two samples" {
+  visit = [step(5, 8)]
+  for outside in [hours(-9, -5), hours(-5, 0), hours(10, 15), hours(15, 20)] {
+    expect find(every_ten([5, 5]).during(outside), visit) == :uncovered_shift
+  }
+
+  expect find(every_ten([]).during(hours(-5, 5)), visit) == :uncovered_shift
+  expect find(every_ten([5]).during(hours(-5, 5)), visit) == :uncovered_shift
+  for covered in [hours(-5, 1), hours(4, 5), hours(9, 15)] {
+    expect find(every_ten([5, 5]).during(covered), visit) is some(:misfits(_))
   }
 }
 
@@ -37,9 +73,16 @@ fn expect_true_miss(forecast: Forecast, blocked: Step, miss: NearMiss) {
   match miss.obstacle {
     :stretch(bad, _) => {
       expect miss.end < bad.to and bad.from < miss.end + blocked.duration
+      expect not model.is_off_shift(forecast, 2 * max(bad.from, miss.end))
       expect not model.is_within(forecast, 2 * bad.from, 2 * bad.to, blocked.limit)
     }
-    :end_of_forecast(end) => expect end < miss.end + blocked.duration
+    :end_of_forecast(end) => {
+      expect end < miss.end + blocked.duration and not model.is_off_shift(forecast, 2 * end)
+    }
+    :end_of_shift(end) => {
+      expect end < miss.end + blocked.duration and forecast.shift?.to == end
+      expect model.is_within(forecast, 2 * miss.end, 2 * end, blocked.limit)
+    }
   }
 }
 
@@ -65,7 +108,7 @@ fn expect_true_mismatch(case: model.Case, found: Mismatch) {
 }
 
 test "what's blamed really blocks the visit, by the model" (seed: u64) {
-  for case in model.cases(seed) {
+  for case in model.cases_with_shifts(seed) {
     blocker = find(case.forecast, case.visit)
     expect (blocker is none) == has_start(case.forecast, case.visit)
     if blocker is some(:mismatch(found)) { expect_true_mismatch(case, found) }
@@ -95,11 +138,12 @@ test "no miss is nearer than the nearest, by the model" (seed: u64) {
 }
 
 test "each unsafe second of the forecast is lost to one cause, by the model" (seed: u64) {
-  for case in model.cases(seed) {
+  for case in model.cases_with_shifts(seed) {
     samples = case.forecast.samples
     limit = case.visit[0].limit
     var expected = Losses {}
     for second in 0..(samples.last()?.time else 0) {
+      if model.is_off_shift(case.forecast, 2 * second) { continue }
       after = samples.find_where(sample => sample.time > second) else panic("the last is later")
       if model.wind_in(case.forecast, 2 * second) is some(wind) {
         if wind > limit { expected.high_wind += 1 }

@@ -80,7 +80,7 @@ pub fn Forecast.add(edit self, sample: Sample) {
 pub fn Forecast.during(self, hours: Hours) -> Forecast { Forecast { ..self, shift: hours } }
 
 pub fn Forecast.has_begun_by(self, time: Time) -> Bool {
-  not @samples.is_empty() and @samples[0].time <= time
+  not @samples.is_empty() and @samples[0].time <= time and (@shift?.from else time) <= time
 }
 
 // Whether the time from `from` to `to` includes any of a stretch, however little. Ending or

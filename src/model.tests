@@ -29,11 +29,13 @@ pub fn draw_hours(edit rng: random.Rng) -> Hours {
   Span { from, to: from + 1 + rng.below(25) }
 }
 
-// Few of those have steps that each fit but can't follow each other, so these all do.
+// Few of those have steps that each fit but can't follow each other, so these all do. The last
+// three are in shifts.
 pub fn mismatched_cases(seed: u64) -> List<Case> {
   var rng = random.new(seed), found = List<Case>()
-  while found.size < 3 {
-    forecast = draw_forecast(edit rng)
+  while found.size < 6 {
+    whole = draw_forecast(edit rng)
+    forecast = if found.size < 3 { whole } else { whole.during(draw_hours(edit rng)) }
     visit = draw_visit(edit rng)
     if visit.all(step => has_start(forecast, [step])) and not has_start(forecast, visit) {
       found.push(Case { forecast, visit })

@@ -64,6 +64,7 @@ fn obstacle_text(zone: Zone, obstacle: Obstacle) -> Text {
     :stretch(span, :missing_reading) => "a missing reading in the stretch {span_text(zone, span)}"
     :stretch(span, :long_gap) => "an overlong gap {span_text(zone, span)} (see --max-gap)"
     :end_of_forecast(end) => "the end of the forecast at {zone.time_text(end)}"
+    :end_of_shift(end) => "the end of the shift at {zone.time_text(end)}"
   }
 }
 
@@ -143,13 +144,14 @@ fn mismatch_text(zone: Zone, steps: [Step], mismatch: Mismatch) -> Text {
 
 pub fn blocker_text(zone: Zone, steps: [Step], blocker: Blocker) -> Text {
   proved require match blocker {
-    :too_few_samples => true
+    :too_few_samples | :uncovered_shift => true
     :misfits(misfits) => every misfit in misfits { misfit.at < steps.size }
     :mismatch(mismatch) => 1 <= mismatch.at < steps.size
   }
 
   "No workable start times.\n" + match blocker {
     :too_few_samples => "\nThe forecast has fewer than two samples, so it covers no time.\n"
+    :uncovered_shift => "\nThe forecast covers none of this shift.\n"
     :misfits(misfits) => misfits.map(misfit => misfit_text(zone, steps, misfit)).join("")
     :mismatch(mismatch) => mismatch_text(zone, steps, mismatch)
   }
