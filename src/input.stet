@@ -1,8 +1,9 @@
-// Reads the two CSV files. A mistake is refused with its line, and never guessed at.
+// Reads the CSV files. A mistake is refused with its line, and never guessed at.
 import csv
 import ./forecast { Forecast, Sample, Speed }
-import ./notation { Zone }
-import ./times { Seconds }
+import ./notation { LocalTime, Zone }
+import ./roster { Roster, Shift }
+import ./times { Seconds, Span }
 import ./visit { Pause, Step, Visit }
 
 pub data Mistake { line: Int, message: Text }
@@ -17,7 +18,7 @@ table Kind | description: Str {
   duration | "a positive length of time in whole seconds, such as 45m or 1h30m"
 }
 
-// What every row of a file has: a sample has a time, and a step has a duration.
+// What every row of a file has: a sample or a shift has a time, and a step has a duration.
 type RowMark = time | duration
 
 fn RowMark.matches(self, text: Str) -> Bool {
@@ -84,6 +85,12 @@ fn Sheet.cell(self, column: Str) -> Str {
 // A mistake in the row that was read last, which at first is the header.
 fn Sheet.mistake(self, message: Str) -> Mistake { Mistake { line: @reader.line, message } }
 
+fn Sheet.refuse_other_columns(self, known: [Str]) {
+  if @columns.first_where(name => not known.has(name)) is some(name) {
+    fail @mistake("the column \"{name}\" isn't one of {known.join(", ")}")
+  }
+}
+
 fn misfit(rows: Sheet, column: Str, kind: Kind) -> Mistake {
   rows.mistake("{column} is \"{rows.cell(column)}\", but must be {kind.description}")
 }
@@ -94,6 +101,10 @@ fn limit_in(rows: Sheet, column: Str) -> Speed {
 
 fn duration_in(rows: Sheet, column: Str) -> Seconds {
   notation.read_duration(rows.cell(column)) else fail misfit(rows, column, :duration)
+}
+
+fn time_in(rows: Sheet, column: Str) -> LocalTime {
+  notation.read_time(rows.cell(column)) else fail misfit(rows, column, :time)
 }
 
 fn wind_in(rows: Sheet) -> Speed? {
@@ -125,7 +136,7 @@ pub fn read_forecast(contents: [u8], max_gap: Seconds) -> (Forecast, Zone) {
   var rows = Sheet.open(contents, ["time", "wind"], [], :time)
   var forecast = Forecast.new(max_gap), zone = Zone.new()
   while rows.next() {
-    local = notation.read_time(rows.cell("time")) else fail misfit(rows, "time", :time)
+    local = time_in(rows, "time")
     sample = Sample { time: local.time, wind: wind_in(rows) }
     forecast.add(sample) catch _ {
       fail rows.mistake("this time isn't later than the one before it")
@@ -161,10 +172,7 @@ pub fn read_visit(contents: [u8]) -> Visit {
   header_line = rows.reader.line
 
   // If a misspelled max_pause were skipped, every pause could go on without end.
-  if rows.columns.first_where(name => not visit_columns.has(name)) is some(name) {
-    known = visit_columns.join(", ")
-    fail rows.mistake("the column \"{name}\" isn't one of {known}")
-  }
+  rows.refuse_other_columns(visit_columns)
 
   while rows.next() {
     name = rows.cell("step")
@@ -179,4 +187,26 @@ pub fn read_visit(contents: [u8]) -> Visit {
   }
 
   Visit.of(steps) else fail Mistake { line: header_line, message: "no steps follow the header" }
+}
+
+const roster_columns: [Str] = ["shift", "from", "to"]
+
+pub fn read_roster(contents: [u8]) -> Roster {
+  var rows = Sheet.open(contents, roster_columns, [], :time)
+  var shifts = List<Shift>()
+  header_line = rows.reader.line
+  rows.refuse_other_columns(roster_columns)
+
+  while rows.next() {
+    name = rows.cell("shift")
+    if name == "" { fail rows.mistake("the shift has no name") }
+
+    from = time_in(rows, "from")
+    to = time_in(rows, "to")
+    if to.time <= from.time { fail rows.mistake("the shift's to isn't after its from") }
+
+    shifts.push(Shift { name, hours: Span { from: from.time, to: to.time }, offset: from.offset })
+  }
+
+  Roster.of(shifts) else fail Mistake { line: header_line, message: "no shifts follow the header" }
 }

@@ -1,3 +1,5 @@
+import ./helpers { hours }
+
 const forecast_file: Str = """
   gust, Time, Wind
   9,1970-01-01T00:00:00Z, 7.5
@@ -232,5 +234,70 @@ test "a row with a cell too many is refused, since it may be a decimal comma" {
   expect read_forecast(forecast_file.replace("7.5", "7,5"), 3600) fails csv.ParseError {
     line: 2,
     ..,
+  }
+}
+
+const roster_file: Str = """
+  shift,from,to
+  late,1970-01-01T03:00:00+01:00,1970-01-01T04:00:00Z
+  early,1970-01-01T00:00:00Z,1970-01-01T02:00:00Z
+  late,1970-01-01T00:00:00-01:00,1970-01-01T03:00:00Z
+  """
+
+test "shifts may come in any order, touch, overlap or share a name" {
+  expect read_roster(roster_file + each("", "\n", "\r\n")) == [
+    Shift { name: "late", hours: hours(7200, 14400), offset: 60 },
+    Shift { name: "early", hours: hours(0, 7200), offset: 0 },
+    Shift { name: "late", hours: hours(3600, 10800), offset: -60 },
+  ]
+}
+
+test "a roster's columns may be in any order and any case" {
+  expect read_roster(
+    "\u{feff}To, FROM ,Shift\r\n1970-01-01T00:00:01Z, 1970-01-01T00:00:00Z,\"a, b\""
+  ) == [Shift { name: "a, b", hours: hours(0, 1), offset: 0 }]
+}
+
+test "a mistake in a roster is refused with its line" {
+  (from, to, line) = each(
+    ("shift,", "crew,", 1),
+    ("from,to", "from", 1),
+    ("from,to", "from,to,lunch", 1),
+    ("early", " ", 3),
+    ("00:00:00Z", "00:00:00", 3),
+    ("02:00:00Z", "02:00:00.5Z", 3),
+    ("02:00:00Z", "00:00:00Z", 3),
+    ("02:00:00Z", "01:00:00+01:00", 3),
+    ("03:00:00Z", "00:30:00Z", 4),
+    ("1970-01-01T03:00:00Z", "", 4),
+  )
+  blank_lines = each(0, 2)
+  file = "\n".repeat(blank_lines) + roster_file.replace(from, to)
+  expect refused_line(() => _ = read_roster(file)) == line + blank_lines
+}
+
+test "a roster needs a shift" {
+  expect read_roster(each("", "shift,from,to\n")) fails Mistake { line: 1, .. }
+  expect read_roster("\nshift,from,to\n\n") fails Mistake { line: 2, .. }
+}
+
+test "a roster can't repeat a column, or have a cell too many" {
+  expect read_roster("shift,from,to,{each(roster_columns)}\n") fails csv.ParseError {
+    kind: :duplicate_column,
+    ..,
+  }
+
+  expect read_roster(roster_file.replace("early", "early,on")) fails csv.ParseError { line: 3, .. }
+}
+
+test "wherever stray quotes are, a roster is refused, and never loses a shift" {
+  times = "1970-01-01T00:00:00Z,1970-01-01T02:00:00Z"
+  lines: List<Text> = each(
+    ["shift,from,to", "a,{times}", "b,{times}", "c,{times}"],
+    ["from,to,shift", "{times},a", "{times},b", "{times},c"],
+  )
+  expect read_roster(lines.join("\n")).size == 3
+  for file in with_stray_quotes(lines.map(line => line[..]), each("\n", "\r\n", "\n\n")) {
+    expect read_roster(file) fails _
   }
 }
