@@ -1,29 +1,33 @@
-// weather-window FORECAST VISIT [--max-gap LENGTH]
+// weather-window FORECAST VISIT [--max-gap LENGTH] [--shifts FILE]
 //
-// Reads the two files, searches, and prints the report.
+// Reads the files, searches, and prints the report.
 must not panic
 
 import cli
 import csv
 import io
 import system
-import ./blockers
+import ./forecast { Forecast }
 import ./input
-import ./report
+import ./notation { Zone }
+import ./plan { Plan }
+import ./report { Scope }
+import ./roster { Roster }
 import ./times { Seconds }
-import ./timetable
+import ./visit { Visit }
 
 // Finds the times when every step of a turbine visit can be done within its wind limit.
 data Options {
   forecast: cli.File,  // a CSV file with the columns time and wind
   visit: cli.File,     // a CSV file with step, duration, wind_limit, pause_limit and max_pause
   max_gap: Gap = 1h,   // samples that are further apart than this have unsafe time between them
+  shifts: cli.File?,   // a CSV file with shift, from and to, to plan each shift on its own
 }
 
 type Gap = Duration where it >= 1s, "must be at least a second"
 
 Options is cli.Cli {
-  forecast as "FORECAST", visit as "VISIT", max_gap as "--max-gap LENGTH"
+  forecast as "FORECAST", visit as "VISIT", max_gap as "--max-gap LENGTH", shifts as "--shifts FILE"
 }
 
 data BadInput { message: Text }
@@ -44,27 +48,45 @@ fn read_file<T: Owned>(
   }
 }
 
+fn print_plan(zone: Zone, scope: Scope, visit: Visit, plan: Plan, print: fn([u8]) fails io.Error) {
+  match plan {
+    :workable(openings) => {
+      print(report.heading(openings.size))
+      for opening in openings { print(report.opening_text(zone, visit, opening)) }
+    }
+    :blocked(blocker) => print(report.blocker_text(zone, scope, visit, blocker))
+  }
+}
+
+// Returns whether any shift has a workable start.
+fn report_shifts(forecast: Forecast, visit: Visit, shifts: Roster) -> Bool {
+  plans = shifts.map(shift => Plan.of(forecast.during(shift.hours), visit))
+  workable_count = plans.count(plan => plan is :workable(_))
+  io.with_stdout(print => {
+    print(report.roster_heading(workable_count, shifts.size))
+    for at, shift in shifts {
+      zone = Zone.fixed(shift.offset)
+      print(report.shift_heading(zone, shift))
+      print_plan(zone, :shift, visit, plans[at], print)
+    }
+  })
+
+  workable_count > 0
+}
+
 // Returns whether there's a workable start.
 fn run(options: Options) -> Bool {
   // Samples fall on whole seconds, so dropping a fraction of one can't change the answer.
   max_gap: Seconds = options.max_gap.seconds()
   (forecast, zone) = read_file(options.forecast, bytes => input.read_forecast(bytes, max_gap))
   visit = read_file(options.visit, bytes => input.read_visit(bytes))
-
-  openings = timetable.find_openings(forecast, visit)
-  if openings.is_empty() {
-    // The two searches agree, so a visit with no start always has a blocker.
-    blocker = blockers.find(forecast, visit) else never
-    io.with_stdout(print => print(report.blocker_text(zone, visit, blocker)))
-    return false
+  if options.shifts is some(file) {
+    return report_shifts(forecast, visit, read_file(file, bytes => input.read_roster(bytes)))
   }
 
-  io.with_stdout(print => {
-    print(report.heading(openings.size))
-    for opening in openings { print(report.opening_text(zone, visit, opening)) }
-  })
-
-  true
+  plan = Plan.of(forecast, visit)
+  io.with_stdout(print => print_plan(zone, :forecast, visit, plan, print))
+  plan is :workable(_)
 }
 
 fn main() -> u8 {

@@ -681,3 +681,210 @@ test "a reader that goes away ends the tool with 141" with scenarios {
     expect process.wait_for_exit(1m) == 141
   })
 }
+
+fn run_with_roster(forecast: Str, visit: Str, shifts: Str, options: Str = "") -> CommandResult {
+  var result = CommandResult {}
+  with_tool(() => {
+    write_file("forecast", forecast)
+    write_file("visit", visit)
+    write_file("shifts", shifts)
+    result = run_command("forecast visit --shifts shifts {options}")
+  })
+
+  result
+}
+
+test "each shift has its own clock, timetables and slide warnings" with scenarios {
+  forecast = """
+    time,wind
+    2027-01-07T06:00:00Z,10
+    2027-01-07T07:00:00Z,10
+    2027-01-07T08:00:00Z,7
+    2027-01-07T09:00:00Z,7
+    2027-01-07T10:00:00Z,6
+    2027-01-07T11:00:00Z,6
+    2027-01-07T12:00:00Z,6
+
+    """
+  visit = """
+    step,duration,wind_limit,pause_limit,max_pause
+    climb,1h,12,15,
+    lift,2h,8,,
+    """
+  shifts = """
+    shift,from,to
+    long,2027-01-07T08:00:00+01:00,2027-01-07T12:00:00+01:00
+    short,2027-01-07T06:30:00Z,2027-01-07T10:00:00Z
+    """
+  expected = """
+    Workable shifts: 2 of 2.
+
+    == long, from 2027-01-07T08:00:00+01:00 to 2027-01-07T12:00:00+01:00 ==
+    1 range of workable start times.
+
+    Start any time from 2027-01-07T08:00:00+01:00 to 2027-01-07T09:00:00+01:00.
+    Sample timetable, with a tightest margin of 1:
+      step   from                       to                         wind  limit  margin
+      climb  2027-01-07T08:00:00+01:00  2027-01-07T09:00:00+01:00    10     12       2
+      lift   2027-01-07T09:00:00+01:00  2027-01-07T11:00:00+01:00     7      8       1
+
+    == short, from 2027-01-07T06:30:00Z to 2027-01-07T10:00:00Z ==
+    1 range of workable start times.
+
+    Start any time from 2027-01-07T06:30:00Z to 2027-01-07T07:00:00Z.
+    Sample timetable, with a tightest margin of 1:
+      step     from                  to                    wind  limit  margin
+      climb    2027-01-07T06:30:00Z  2027-01-07T07:30:00Z    10     12       2
+      (pause)  2027-01-07T07:30:00Z  2027-01-07T08:00:00Z    10     15       5
+      lift     2027-01-07T08:00:00Z  2027-01-07T10:00:00Z     7      8       1
+    Don't slide this timetable past a start of 2027-01-07T06:30:00Z. A later start may need different pauses.
+
+    """
+  expect run_with_roster(forecast, visit, shifts) == CommandResult { stdout: expected }
+}
+
+test "a blocked step's window and losses keep to the shift" with scenarios {
+  forecast = """
+    time,wind
+    2027-01-07T06:00:00Z,14
+    2027-01-07T07:00:00Z,7
+    2027-01-07T08:00:00Z,7
+    2027-01-07T09:00:00Z,
+    2027-01-07T10:00:00Z,6
+    2027-01-07T11:00:00Z,9
+
+    """
+  visit = """
+    step,duration,wind_limit,pause_limit,max_pause
+    lift,1h30m,8,,
+    """
+  shifts = """
+    shift,from,to
+    day,2027-01-07T06:30:00Z,2027-01-07T10:15:00Z
+    dawn,2027-01-07T05:00:00Z,2027-01-07T06:45:00Z
+    """
+  expected = """
+    Workable shifts: 0 of 2.
+
+    == day, from 2027-01-07T06:30:00Z to 2027-01-07T10:15:00Z ==
+    No workable start times.
+
+    Step 1, lift, is blocked. It needs 1h30m with wind of at most 8.
+      Its longest window is 1h, from 2027-01-07T07:00:00Z to 2027-01-07T08:00:00Z.
+      That window is ended by a missing reading in the stretch from 2027-01-07T08:00:00Z to 2027-01-07T09:00:00Z.
+      It loses 45m of the shift to high wind.
+      It loses 2h of the shift to missing readings.
+
+    == dawn, from 2027-01-07T05:00:00Z to 2027-01-07T06:45:00Z ==
+    No workable start times.
+
+    Step 1, lift, is blocked. It needs 1h30m with wind of at most 8.
+      No stretch of the shift is usable for it.
+      It loses 45m of the shift to high wind.
+
+    """
+  expect run_with_roster(forecast, visit, shifts)
+    == CommandResult { exit_code: 1, stdout: expected }
+}
+
+test "a shift that the forecast misses has no other reason, and another may be workable"
+    with scenarios {
+  forecast = """
+    time,wind
+    2027-01-07T21:00:00Z,7
+    2027-01-08T00:00:00Z,6
+    2027-01-08T03:00:00Z,5
+    2027-01-08T06:00:00Z,7
+
+    """
+  visit = """
+    step,duration,wind_limit,pause_limit,max_pause
+    climb,1h,12,,
+    lift,4h,8,,
+    """
+  shifts = """
+    shift,from,to
+    Fri day,2027-01-08T06:00:00Z,2027-01-08T18:00:00Z
+    Thu night,2027-01-07T22:00:00-03:00,2027-01-08T06:00:00-03:00
+    """
+  expected = """
+    Workable shifts: 1 of 2.
+
+    == Fri day, from 2027-01-08T06:00:00Z to 2027-01-08T18:00:00Z ==
+    No workable start times.
+
+    The forecast covers none of this shift.
+
+    == Thu night, from 2027-01-07T22:00:00-03:00 to 2027-01-08T06:00:00-03:00 ==
+    1 range of workable start times.
+
+    Start at exactly 2027-01-07T22:00:00-03:00.
+    Sample timetable, with a tightest margin of 1:
+      step   from                       to                         wind  limit  margin
+      climb  2027-01-07T22:00:00-03:00  2027-01-07T23:00:00-03:00     6     12       6
+      lift   2027-01-07T23:00:00-03:00  2027-01-08T03:00:00-03:00     7      8       1
+
+    """
+  expect run_with_roster(forecast, visit, shifts, "--max-gap 3h")
+    == CommandResult { stdout: expected }
+}
+
+test "a mistake in a roster is refused, with its file and line" with scenarios {
+  (shifts, problem) = each(
+    (
+      "shift,from,to\nearly,2027-01-07T06:00:00Z,2027-01-07T12:00:00Z\n"
+        + "late,2027-01-07T14:00:00Z,2027-01-07T15:00:00+01:00\n",
+      "line 3: the shift's to isn't after its from",
+    ),
+    (
+      "shift,from,to,lunch\nday,2027-01-07T06:00:00Z,2027-01-07T18:00:00Z,30m\n",
+      "line 1: the column \"lunch\" isn't one of shift, from, to",
+    ),
+    ("shift,from,to\n,2027-01-07T06:00:00Z,2027-01-07T18:00:00Z", "line 2: the shift has no name"),
+    ("shift,from,to\n", "line 1: no shifts follow the header"),
+  )
+  expect run_with_roster(forecast_file, visit_file, shifts) == refusal("shifts: {problem}")
+}
+
+test "mistakes in the forecast and the visit come before the roster's" with scenarios {
+  roster = each("lost", "forecast")
+  with_tool(() => {
+    expect run_command("--shifts lost forecast visit") == refusal("lost: no such file or folder")
+    write_file("visit", "step\n")
+    expect run_command("--shifts {roster} forecast visit")
+      == refusal("visit: line 1: the header has no column called duration")
+    write_file("forecast", "time")
+    expect run_command("--shifts {roster} forecast visit") == cut_short(1)
+  })
+}
+
+const day_shift: Str = "shift,from,to\nday,2027-01-07T05:00:00Z,2027-01-07T09:00:00Z\n"
+
+test "a forecast with fewer than two samples covers none of a shift" with scenarios {
+  forecast = each("time,wind\n", "time,wind\n2027-01-07T06:00:00Z,1\n")
+  expected = """
+    Workable shifts: 0 of 1.
+
+    == day, from 2027-01-07T05:00:00Z to 2027-01-07T09:00:00Z ==
+    No workable start times.
+
+    The forecast covers none of this shift.
+
+    """
+  expect run_with_roster(forecast, visit_file, day_shift)
+    == CommandResult { exit_code: 1, stdout: expected }
+}
+
+test "a shift inside an overlong gap is lost to it" with scenarios {
+  forecast = "time,wind\n2027-01-07T04:00:00Z,1\n2027-01-07T10:00:00Z,1\n"
+  expect run_with_roster(forecast, visit_file, day_shift, "--max-gap 5h").stdout.ends_with(
+    "  No stretch of the shift is usable for it.\n"
+      + "  It loses 4h of the shift to overlong gaps (see --max-gap).\n"
+  )
+}
+
+test "a shift's name can't add a line to the report, or control the terminal" with scenarios {
+  shifts = day_shift.replace("day", "\"a\nb\u{1b}c\"")
+  expect run_with_roster(forecast_file, visit_file, shifts).stdout
+    .contains("== a\u{fffd}b\u{fffd}c, from ")
+}

@@ -2,7 +2,7 @@
 import decimal
 import time
 import ./forecast { Speed }
-import ./times { Seconds, Time }
+import ./times { Seconds, Time, first_time }
 
 // Reads a limit, which has to be exact.
 pub fn read_limit(text: Str) -> Speed? {
@@ -76,6 +76,11 @@ pub fn read_time(text: Str) -> LocalTime? {
 pub type Zone { changes: List<LocalTime> }
 
 pub fn Zone.new() -> Zone { Zone { changes: [] } }
+
+// A clock that never changes.
+pub fn Zone.fixed(offset: time.Offset) -> Zone {
+  Zone { changes: [LocalTime { time: first_time, offset }] }
+}
 
 // The times have to be noted in order.
 pub fn Zone.note(edit self, local: LocalTime) {

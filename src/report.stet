@@ -3,9 +3,13 @@ import printf
 import unicode
 import ./blockers { Blocker, Misfit, Mismatch, NearMiss, Obstacle }
 import ./notation { Zone, duration_text, speed_text }
+import ./roster { Shift }
 import ./times { Span }
 import ./timetable { Opening, Period, Slot }
 import ./visit { Step }
+
+// The time that was searched.
+pub type Scope = forecast | shift
 
 fn name_of(step: Step) -> Text { printf.replace_control_chars(step.name) }
 
@@ -76,7 +80,7 @@ fn blocked_step_text(steps: [Step], at: Size) -> Text {
   "\nStep {at + 1}, {name_of(step)}, is blocked. It needs {needs}.\n"
 }
 
-fn misfit_text(zone: Zone, steps: [Step], misfit: Misfit) -> Text {
+fn misfit_text(zone: Zone, scope: Scope, steps: [Step], misfit: Misfit) -> Text {
   proved require misfit.at < steps.size
 
   var text = blocked_step_text(steps, misfit.at)
@@ -84,7 +88,7 @@ fn misfit_text(zone: Zone, steps: [Step], misfit: Misfit) -> Text {
     text += "  Its longest window is {duration_text(window.length())}, {span_text(zone, window)}.\n"
     text += "  That window is ended by {obstacle_text(zone, obstacle)}.\n"
   } else {
-    text += "  No stretch of the forecast is usable for it.\n"
+    text += "  No stretch of the {scope.name} is usable for it.\n"
   }
 
   losses = [
@@ -94,7 +98,7 @@ fn misfit_text(zone: Zone, steps: [Step], misfit: Misfit) -> Text {
   ]
   for (length, cause) in losses {
     if length > 0 {
-      text += "  It loses {duration_text(length)} of the forecast to {cause}.\n"
+      text += "  It loses {duration_text(length)} of the {scope.name} to {cause}.\n"
     }
   }
 
@@ -142,7 +146,7 @@ fn mismatch_text(zone: Zone, steps: [Step], mismatch: Mismatch) -> Text {
   text
 }
 
-pub fn blocker_text(zone: Zone, steps: [Step], blocker: Blocker) -> Text {
+pub fn blocker_text(zone: Zone, scope: Scope, steps: [Step], blocker: Blocker) -> Text {
   proved require match blocker {
     :too_few_samples | :uncovered_shift => true
     :misfits(misfits) => every misfit in misfits { misfit.at < steps.size }
@@ -152,7 +156,15 @@ pub fn blocker_text(zone: Zone, steps: [Step], blocker: Blocker) -> Text {
   "No workable start times.\n" + match blocker {
     :too_few_samples => "\nThe forecast has fewer than two samples, so it covers no time.\n"
     :uncovered_shift => "\nThe forecast covers none of this shift.\n"
-    :misfits(misfits) => misfits.map(misfit => misfit_text(zone, steps, misfit)).join("")
+    :misfits(misfits) => misfits.map(misfit => misfit_text(zone, scope, steps, misfit)).join("")
     :mismatch(mismatch) => mismatch_text(zone, steps, mismatch)
   }
+}
+
+pub fn roster_heading(workable_count: Size, shift_count: Size) -> Text {
+  "Workable shifts: {workable_count} of {shift_count}.\n"
+}
+
+pub fn shift_heading(zone: Zone, shift: Shift) -> Text {
+  "\n== {printf.replace_control_chars(shift.name)}, {span_text(zone, shift.hours)} ==\n"
 }

@@ -2,8 +2,9 @@
 // start times one by one.
 
 // Seconds since the start of 1970, in UTC. A timestamp's year is from 0 to 9999.
-pub type Time = Int where -62_167_219_200 <= it <= last_time
+pub type Time = Int where first_time <= it <= last_time
 
+pub const first_time = -62_167_219_200
 const last_time = 253_402_300_799
 
 // A time in half seconds, so `2 * time` is the same moment as a Time. Only claims use it. In whole
