@@ -60,14 +60,15 @@ fn print_plan(zone: Zone, scope: Scope, visit: Visit, plan: Plan, print: fn([u8]
 
 // Returns whether any shift has a workable start.
 fn report_shifts(forecast: Forecast, visit: Visit, shifts: Roster) -> Bool {
-  plans = shifts.map(shift => Plan.of(forecast.during(shift.hours), visit))
-  workable_count = plans.count(plan => plan is :workable(_))
+  plans = plan.for_shifts(forecast, visit, shifts)
+  workable_count = plans.count(planned => planned.plan is :workable(_))
   io.with_stdout(print => {
     print(report.roster_heading(workable_count, shifts.size))
     for at, shift in shifts {
       zone = Zone.fixed(shift.offset)
       print(report.shift_heading(zone, shift))
-      print_plan(zone, :shift, visit, plans[at], print)
+      print_plan(zone, :shift, visit, plans[at].plan, print)
+      if plans[at].overtime is some(overtime) { print(report.overtime_text(zone, overtime)) }
     }
   })
 

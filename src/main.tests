@@ -888,3 +888,155 @@ test "a shift's name can't add a line to the report, or control the terminal" wi
   expect run_with_roster(forecast_file, visit_file, shifts).stdout
     .contains("== a\u{fffd}b\u{fffd}c, from ")
 }
+
+test "a shift that's too short for the visit is quoted overtime, and the other is planned"
+    with scenarios {
+  forecast = """
+    time,wind
+    2027-01-07T05:00:00Z,13.1
+    2027-01-07T06:00:00Z,11.4
+    2027-01-07T07:00:00Z,10.2
+    2027-01-07T08:00:00Z,13.5
+    2027-01-07T09:00:00Z,9.6
+    2027-01-07T10:00:00Z,7.5
+    2027-01-07T11:00:00Z,6.8
+    2027-01-07T12:00:00Z,7.7
+    2027-01-07T13:00:00Z,10.9
+    2027-01-07T14:00:00Z,16.2
+    2027-01-07T15:00:00Z,
+    2027-01-07T16:00:00Z,7.1
+    2027-01-07T17:00:00Z,6.4
+    2027-01-07T18:00:00Z,5.9
+    2027-01-07T19:00:00Z,6.6
+    2027-01-07T20:00:00Z,7.2
+
+    """
+  visit = """
+    step,duration,wind_limit,pause_limit,max_pause
+    climb,45m,12,15,3h
+    lift,1h30m,8,,
+    descend,30m,12,,
+    """
+  shifts = """
+    shift,from,to
+    early,2027-01-07T06:00:00Z,2027-01-07T12:15:00Z
+    late,2027-01-07T14:00:00Z,2027-01-07T18:30:00Z
+    """
+  expected = """
+    Workable shifts: 1 of 2.
+
+    == early, from 2027-01-07T06:00:00Z to 2027-01-07T12:15:00Z ==
+    2 ranges of workable start times.
+
+    Start at exactly 2027-01-07T06:15:00Z.
+    Sample timetable, with a tightest margin of 0.3:
+      step     from                  to                    wind  limit  margin
+      climb    2027-01-07T06:15:00Z  2027-01-07T07:00:00Z  11.4     12     0.6
+      (pause)  2027-01-07T07:00:00Z  2027-01-07T10:00:00Z  13.5     15     1.5
+      lift     2027-01-07T10:00:00Z  2027-01-07T11:30:00Z   7.7      8     0.3
+      descend  2027-01-07T11:30:00Z  2027-01-07T12:00:00Z   7.7     12     4.3
+
+    Start any time from 2027-01-07T09:00:00Z to 2027-01-07T09:30:00Z.
+    Sample timetable, with a tightest margin of 0.3:
+      step     from                  to                    wind  limit  margin
+      climb    2027-01-07T09:00:00Z  2027-01-07T09:45:00Z   9.6     12     2.4
+      (pause)  2027-01-07T09:45:00Z  2027-01-07T10:00:00Z   9.6     15     5.4
+      lift     2027-01-07T10:00:00Z  2027-01-07T11:30:00Z   7.7      8     0.3
+      descend  2027-01-07T11:30:00Z  2027-01-07T12:00:00Z   7.7     12     4.3
+    Don't slide this timetable past a start of 2027-01-07T09:15:00Z. A later start may need different pauses.
+
+    == late, from 2027-01-07T14:00:00Z to 2027-01-07T18:30:00Z ==
+    No workable start times.
+
+    Step 3, descend, is blocked. It needs 30m with wind of at most 12.
+      It fits on its own, but never after the steps before it.
+      Nearest miss with the crew too late: lift ends at 2027-01-07T18:15:00Z.
+        From then, descend would run into the end of the shift at 2027-01-07T18:30:00Z.
+        It would have to begin 15m earlier, at 2027-01-07T18:00:00Z.
+
+    With 15m of overtime, the crew could start at 2027-01-07T16:00:00Z and finish at 2027-01-07T18:45:00Z.
+
+    """
+  expect run_with_roster(forecast, visit, shifts) == CommandResult { stdout: expected }
+}
+
+test "shifts that touch are never joined, and overtime ignores the next shift" with scenarios {
+  forecast = """
+    time,wind
+    2027-01-07T06:00:00Z,6
+    2027-01-07T07:00:00Z,7
+    2027-01-07T08:00:00Z,6
+    2027-01-07T09:00:00Z,5
+    2027-01-07T10:00:00Z,6
+
+    """
+  visit = """
+    step,duration,wind_limit,pause_limit,max_pause
+    lift,3h,8,,
+    """
+  shifts = """
+    shift,from,to
+    A,2027-01-07T06:00:00Z,2027-01-07T08:00:00Z
+    B,2027-01-07T08:00:00Z,2027-01-07T10:00:00Z
+    """
+  expected = """
+    Workable shifts: 0 of 2.
+
+    == A, from 2027-01-07T06:00:00Z to 2027-01-07T08:00:00Z ==
+    No workable start times.
+
+    Step 1, lift, is blocked. It needs 3h with wind of at most 8.
+      Its longest window is 2h, from 2027-01-07T06:00:00Z to 2027-01-07T08:00:00Z.
+      That window is ended by the end of the shift at 2027-01-07T08:00:00Z.
+
+    With 1h of overtime, the crew could start at 2027-01-07T06:00:00Z and finish at 2027-01-07T09:00:00Z.
+
+    == B, from 2027-01-07T08:00:00Z to 2027-01-07T10:00:00Z ==
+    No workable start times.
+
+    Step 1, lift, is blocked. It needs 3h with wind of at most 8.
+      Its longest window is 2h, from 2027-01-07T08:00:00Z to 2027-01-07T10:00:00Z.
+      That window is ended by the end of the shift at 2027-01-07T10:00:00Z.
+
+    """
+  expect run_with_roster(forecast, visit, shifts)
+    == CommandResult { exit_code: 1, stdout: expected }
+}
+
+test "overtime may begin in a pause" with scenarios {
+  forecast = """
+    time,wind
+    2027-01-07T06:00:00Z,10
+    2027-01-07T07:00:00Z,11
+    2027-01-07T08:00:00Z,13
+    2027-01-07T09:00:00Z,13
+    2027-01-07T10:00:00Z,7
+    2027-01-07T11:00:00Z,6
+    2027-01-07T12:00:00Z,6
+
+    """
+  visit = """
+    step,duration,wind_limit,pause_limit,max_pause
+    climb,1h,12,15,
+    lift,1h,8,,
+    """
+  shifts = """
+    shift,from,to
+    day,2027-01-07T06:00:00Z,2027-01-07T10:00:00Z
+    """
+  expected = """
+    Workable shifts: 0 of 1.
+
+    == day, from 2027-01-07T06:00:00Z to 2027-01-07T10:00:00Z ==
+    No workable start times.
+
+    Step 2, lift, is blocked. It needs 1h with wind of at most 8.
+      No stretch of the shift is usable for it.
+      It loses 4h of the shift to high wind.
+
+    With 1h of overtime, the crew could start at 2027-01-07T06:00:00Z and finish at 2027-01-07T11:00:00Z.
+
+    """
+  expect run_with_roster(forecast, visit, shifts)
+    == CommandResult { exit_code: 1, stdout: expected }
+}

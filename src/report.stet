@@ -3,6 +3,7 @@ import printf
 import unicode
 import ./blockers { Blocker, Misfit, Mismatch, NearMiss, Obstacle }
 import ./notation { Zone, duration_text, speed_text }
+import ./overtime { Overtime }
 import ./roster { Shift }
 import ./times { Span }
 import ./timetable { Opening, Period, Slot }
@@ -167,4 +168,9 @@ pub fn roster_heading(workable_count: Size, shift_count: Size) -> Text {
 
 pub fn shift_heading(zone: Zone, shift: Shift) -> Text {
   "\n== {printf.replace_control_chars(shift.name)}, {span_text(zone, shift.hours)} ==\n"
+}
+
+pub fn overtime_text(zone: Zone, overtime: Overtime) -> Text {
+  "\nWith {duration_text(overtime.length)} of overtime, the crew could start at "
+    + "{zone.time_text(overtime.start)} and finish at {zone.time_text(overtime.finish)}.\n"
 }

@@ -66,7 +66,7 @@ fn measure(forecast: Forecast, from: Time, to: Time, limit: Speed) -> Period {
   Period { from, to, limit, peak: forecast.peak(from, to, limit) }
 }
 
-spec fn are_starts(forecast: Forecast, steps: [Step], starts: [TimeSet]) -> Bool {
+pub spec fn are_starts(forecast: Forecast, steps: [Step], starts: [TimeSet]) -> Bool {
   starts.size == steps.size and every at in 0..steps.size {
     every start: Half {
       covers(starts[at].spans, start) == can_finish(forecast, steps, at, start)
@@ -97,7 +97,12 @@ fn slot_from(forecast: Forecast, steps: [Step], starts: [TimeSet], at: Size, sta
   Slot { work, pause: measure(forecast, work.to, next, allowed.limit) }
 }
 
-fn timetable_from(forecast: Forecast, visit: Visit, starts: [TimeSet], start: Time) -> List<Slot> {
+pub fn timetable_from(
+  forecast: Forecast,
+  visit: Visit,
+  starts: [TimeSet],
+  start: Time,
+) -> List<Slot> {
   proved require are_starts(forecast, visit, starts) and can_finish(forecast, visit, 0, 2 * start)
   claim is_timetable(forecast, visit, result) and result[0].work.from == start
   claim every slot in result { slot.is_measured(forecast) }
