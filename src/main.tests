@@ -1,4 +1,5 @@
 // These tests run the real main on a simulated machine.
+import random
 import server/scenarios { CommandResult, run_command, start_command, write_file }
 import ./model
 import ./model_text
@@ -286,6 +287,10 @@ test "a pause may be what stops a slide" with scenarios {
   expect_report(forecast, visit, expected)
 }
 
+fn single_spaced(text: Str) -> Text {
+  text.lines().map(line => "{line.words().list().join(" ")}\n").join("")
+}
+
 test "the whole report matches the slow model's" (seed: u64) with scenarios {
   with_tool(() => {
     for case in model.cases(seed) {
@@ -294,8 +299,7 @@ test "the whole report matches the slow model's" (seed: u64) with scenarios {
       result = run_command("forecast visit --max-gap {case.forecast.max_gap}s")
       if model_text.report(case) is some(expected) {
         expect result.exit_code == 0
-        expect result.stdout.lines().map(line => "{line.words().list().join(" ")}\n").join("")
-          == expected
+        expect single_spaced(result.stdout) == expected
       } else {
         expect result.exit_code == 1
         expect result.stdout.starts_with("No workable start times.\n")
@@ -1039,4 +1043,28 @@ test "overtime may begin in a pause" with scenarios {
     """
   expect run_with_roster(forecast, visit, shifts)
     == CommandResult { exit_code: 1, stdout: expected }
+}
+
+fn without_reasons(output: Str) -> Text {
+  paragraphs = output.trim_end().split_text("\n\n").filter(text => {
+    not text.starts_with("Step ") and text != "The forecast covers none of this shift."
+  })
+
+  paragraphs.join("\n\n")
+}
+
+test "a roster's report matches the slow model's" (seed: u64) with scenarios {
+  var rng = random.new(~seed)
+  with_tool(() => {
+    for case in model.cases(seed) {
+      shifts = List.filled_by(1 + rng.below(3), _ => model.draw_hours(edit rng))
+      write_file("forecast", model_text.forecast_file(case))
+      write_file("visit", model_text.visit_file(case))
+      write_file("shifts", model_text.roster_file(shifts))
+      result = run_command("forecast visit --shifts shifts --max-gap {case.forecast.max_gap}s")
+      expected = model_text.roster_report(case, shifts)
+      expect single_spaced(without_reasons(result.stdout)) == expected
+      expect result.exit_code == if expected.starts_with("Workable shifts: 0 ") { 1 } else { 0 }
+    }
+  })
 }

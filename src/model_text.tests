@@ -2,10 +2,12 @@
 // program's reading or printing.
 import ./forecast { Forecast, Speed }
 import ./model { Activity, Case }
+import ./times { Hours, Span }
 
 fn time_text(half: Int) -> Text {
   expect half % 2 == 0
-  "2027-01-07T06:{(half / 120).zero_pad(2)}:{(half / 2 % 60).zero_pad(2)}-03:30"
+  second = 60 + half / 2  // A shift may begin before time 0.
+  "2027-01-07T06:{(second / 60).zero_pad(2)}:{(second % 60).zero_pad(2)}-03:30"
 }
 
 fn speed_text(speed: Speed?) -> Text {
@@ -28,6 +30,11 @@ pub fn visit_file(case: Case) -> Text {
   }
 
   text
+}
+
+pub fn roster_file(shifts: [Hours]) -> Text {
+  "shift,from,to\n"
+    + shifts.map(shift => "crew,{time_text(2 * shift.from)},{time_text(2 * shift.to)}\n").join("")
 }
 
 fn row(forecast: Forecast, name: Str, activity: Activity) -> (Text, Speed) {
@@ -86,4 +93,33 @@ pub fn report(case: Case) -> Text? {
   }
 
   text
+}
+
+// It tries every timetable that begins in the shift, for the one that ends first.
+fn overtime(case: Case, shift: Hours) -> Text? {
+  start = try model.workable_halves(case.forecast, case.visit)
+    .first_where(half => 2 * shift.from <= half < 2 * shift.to)
+  endless = case.forecast.during(Span { from: shift.from, to: 999 })
+  finish = try model.end_halves(endless, case.visit).min()
+  late = finish / 2 - shift.to
+  length = (if late >= 60 { "{late / 60}m" } else { "" })
+    + if late % 60 > 0 { "{late % 60}s" } else { "" }
+  "\nWith {length} of overtime, the crew could start at {time_text(start)} "
+    + "and finish at {time_text(finish)}.\n"
+}
+
+// The report for a roster, without the reasons that a shift is blocked.
+pub fn roster_report(case: Case, shifts: [Hours]) -> Text {
+  var text = "", workable_count = 0
+  for shift in shifts {
+    text += "\n== crew, from {time_text(2 * shift.from)} to {time_text(2 * shift.to)} ==\n"
+    if report(Case { ..case, forecast: case.forecast.during(shift) }) is some(part) {
+      workable_count += 1
+      text += part
+    } else {
+      text += "No workable start times.\n{overtime(case, shift) else ""}"
+    }
+  }
+
+  "Workable shifts: {workable_count} of {shifts.size}.\n{text}"
 }

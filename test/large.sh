@@ -43,3 +43,21 @@ timeout 30 "$PROGRAM" calm.csv visit.csv > out 2> err || code=$?
 [ "$code" = 2 ]
 [ ! -s out ]
 grep -q 'calm.csv: line 525602: .* cut short' err
+
+# A thousand eight-hour shifts. Only the one that ends the year can take the visit, and each of the
+# others is quoted overtime until then, which is the most work that overtime can take.
+awk -F, 'NR > 1 && (NR - 2) % 480 == 0 { ends[count++] = $1 }
+  END {
+    print "shift,from,to"
+    for (shift = 0; shift < 999; shift++) print "crew," ends[shift] "," ends[shift + 1]
+    print "last,2027-12-31T16:00:00Z,2028-01-01T00:00:00Z"
+  }' forecast.csv > shifts.csv
+timeout 30 "$PROGRAM" forecast.csv visit.csv --shifts shifts.csv > out
+[ "$(head -n 1 out)" = 'Workable shifts: 1 of 1000.' ]
+[ "$(grep -c 'of overtime, .* finish at 2027-12-31T23:59:00Z' out)" = 999 ]
+
+# With a lift that can follow at once, every third minute of every shift is a start.
+printf 'step,duration,wind_limit\nclimb,30s,12\nlift,30s,12\n' > short.csv
+timeout 30 "$PROGRAM" forecast.csv short.csv --shifts shifts.csv > out
+[ "$(head -n 1 out)" = 'Workable shifts: 1000 of 1000.' ]
+[ "$(grep -c '^160 ranges' out)" = 1000 ]
