@@ -69,6 +69,11 @@ fn losses_under(forecast: Forecast, limit: Speed) -> Losses {
   var losses = Losses {}
   (begin, end) = forecast.shift_samples()
   for stretch in begin..end - 1 {
+    // No more is lost than has gone by, so the totals can't overflow.
+    invariant every lost in [losses.high_wind, losses.missing_readings, losses.long_gaps] {
+      lost == 0 or 0 < lost <= forecast.samples[stretch].time - forecast.samples[begin].time
+    }
+
     hazard = forecast.hazard(stretch, limit) else continue
     length = forecast.time_between(stretch, stretch + 1).length()
     match hazard {
@@ -302,6 +307,7 @@ fn nearest_miss(forecast: Forecast, step: Step, pairs: [(Time, Time)]) -> NearMi
 fn pause_obstacle(forecast: Forecast, previous: Step, miss: NearMiss) -> Obstacle? {
   proved require forecast.has_begun_by(miss.end)
   proved require forecast.samples.last() is some(last) and miss.end < miss.start <= last.time
+  proved require forecast.is_on_shift(2 * miss.start)
   claim match (previous.pause, result) {
     (some(pause), some(found)) => found.stops(forecast, miss.end, miss.start, pause.limit)
     (some(pause), none) => forecast.is_safe(2 * miss.end, 2 * miss.start, pause.limit)

@@ -77,7 +77,11 @@ pub fn Forecast.add(edit self, sample: Sample) {
 }
 
 // Returns the same forecast, for a crew that can only be out during `hours`.
-pub fn Forecast.during(self, hours: Hours) -> Forecast { Forecast { ..self, shift: hours } }
+pub fn Forecast.during(self, hours: Hours) -> Forecast {
+  claim result.samples == @samples and result.max_gap == @max_gap and result.shift == some(hours)
+
+  Forecast { ..self, shift: hours }
+}
 
 pub fn Forecast.has_begun_by(self, time: Time) -> Bool {
   not @samples.is_empty() and @samples[0].time <= time and (@shift?.from else time) <= time

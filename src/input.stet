@@ -131,6 +131,7 @@ fn refuse_if_cut_short(contents: [u8]) {
 pub fn read_forecast(contents: [u8], max_gap: Seconds) -> (Forecast, Zone) {
   // No forecast comes from a file that stops inside a line.
   claim if succeeds { contents.is_empty() or contents.last() == some('\n') }
+  claim if succeeds { result.0.shift is none }
 
   refuse_if_cut_short(contents)
   var rows = Sheet.open(contents, ["time", "wind"], [], :time)

@@ -60,6 +60,8 @@ fn print_plan(zone: Zone, scope: Scope, visit: Visit, plan: Plan, print: fn([u8]
 
 // Returns whether any shift has a workable start.
 fn report_shifts(forecast: Forecast, visit: Visit, shifts: Roster) -> Bool {
+  proved require forecast.shift is none
+
   plans = plan.for_shifts(forecast, visit, shifts)
   workable_count = plans.count(planned => planned.plan is :workable(_))
   io.with_stdout(print => {

@@ -21,6 +21,9 @@ pub fn Plan.of(forecast: Forecast, visit: Visit) -> Plan {
 pub data ShiftPlan { plan: Plan, overtime: Overtime? }
 
 pub fn for_shifts(forecast: Forecast, visit: Visit, shifts: [Shift]) -> List<ShiftPlan> {
+  proved require forecast.shift is none
+  claim result.size == shifts.size
+
   starts = search.starts_by_step(forecast, visit)
   shifts.map(shift => {
     plan = Plan.of(forecast.during(shift.hours), visit)

@@ -2,7 +2,7 @@
 // timetable and its tightest margin.
 import ./forecast { Forecast, Speed }
 import ./search
-import ./times { Half, Span, Time, TimeSet, are_apart, covers }
+import ./times { Half, Hours, Span, Time, TimeSet, are_apart, covers }
 import ./visit { Step, Visit, can_finish }
 
 // A time of working or pausing, with the limit that applies and the highest reading that counts.
@@ -39,6 +39,32 @@ pub spec fn is_timetable(forecast: Forecast, steps: [Step], slots: [Slot]) -> Bo
     and (every at in 0..slots.size { slots[at].obeys(forecast, steps[at]) })
     and (every at in 1..slots.size { slots[at].work.from == slots[at - 1].end() })
     and slots[slots.size - 1].pause is none
+}
+
+// A shift's timetables are just those of the whole forecast that begin and end inside it.
+pub proof fn timetables_in_shift(forecast: Forecast, steps: [Step], slots: [Slot], hours: Hours) {
+  require forecast.shift is none
+  claim is_timetable(forecast.during(hours), steps, slots)
+    == (is_timetable(forecast, steps, slots)
+      and hours.from <= slots[0].work.from
+      and slots[slots.size - 1].work.to <= hours.to)
+
+  if is_timetable(forecast, steps, slots) {
+    prove every at in 0..slots.size {
+      slots[0].work.from <= slots[at].work.from and slots[at].end() <= slots[slots.size - 1].work.to
+    } by {
+      slots_are_in_order(forecast, steps, slots, 0, at)
+      slots_are_in_order(forecast, steps, slots, at, slots.size - 1)
+    }
+  }
+}
+
+proof fn slots_are_in_order(forecast: Forecast, steps: [Step], slots: [Slot], at: Int, later: Int) {
+  require is_timetable(forecast, steps, slots) and 0 <= at <= later < slots.size
+  claim slots[at].work.from <= slots[later].work.from and slots[at].end() <= slots[later].end()
+  decreases later
+
+  if at < later { slots_are_in_order(forecast, steps, slots, at, later - 1) }
 }
 
 spec fn Period.is_measured(self, forecast: Forecast) -> Bool {
@@ -291,7 +317,7 @@ pub proof fn no_start_is_missed(forecast: Forecast, visit: Visit, slots: [Slot])
   can_finish_from_slot(forecast, visit, slots, 0)
 }
 
-proof fn can_finish_from_slot(forecast: Forecast, steps: [Step], slots: [Slot], at: Size) {
+pub proof fn can_finish_from_slot(forecast: Forecast, steps: [Step], slots: [Slot], at: Size) {
   require is_timetable(forecast, steps, slots) and at < steps.size
   claim can_finish(forecast, steps, at, 2 * slots[at].work.from)
   decreases steps.size - at
