@@ -76,7 +76,7 @@ spec fn Slot.is_measured(self, forecast: Forecast) -> Bool {
 }
 
 // Whether the visit couldn't be finished if step number `at` were followed by a shorter pause.
-spec fn Slot.is_prompt(self, forecast: Forecast, steps: [Step], at: Int) -> Bool {
+pub spec fn Slot.is_prompt(self, forecast: Forecast, steps: [Step], at: Int) -> Bool {
   if @pause is some(pause) {
     every next: Half {
       if 2 * pause.from <= next < 2 * pause.to { not can_finish(forecast, steps, at + 1, next) }
