@@ -161,7 +161,7 @@ spec fn Period.is_safe_slid(self, forecast: Forecast, shift: Int) -> Bool {
   forecast.is_safe(2 * @from + shift, 2 * @to + shift, @limit)
 }
 
-spec fn Slot.is_safe_slid(self, forecast: Forecast, shift: Int) -> Bool {
+pub spec fn Slot.is_safe_slid(self, forecast: Forecast, shift: Int) -> Bool {
   @work.is_safe_slid(forecast, shift)
     and if @pause is some(pause) { pause.is_safe_slid(forecast, shift) }
 }
