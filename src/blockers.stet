@@ -345,6 +345,8 @@ fn mismatch(forecast: Forecast, steps: [Step], at: Size, ends: TimeSet) -> Misma
   }
 
   too_late = nearest_miss(forecast, steps[at], late)
+
+  // The same holds on the other side.
   prove every end: Half, start: Half {
     if start < end and covers(ends.spans, end) and covers(starts.spans, start) {
       too_late is some(miss) and 2 * (miss.start - miss.end).abs() <= end - start

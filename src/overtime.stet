@@ -58,8 +58,6 @@ pub fn find(forecast: Forecast, visit: Visit, starts: [TimeSet], hours: Hours) -
     timetable.can_finish_from_slot(forecast.during(longer), visit, slots, 0)
   }
 
-  prove finish > hours.to
-
   // Any other start is no earlier, and can't catch up.
   prove every longer: Hours, other: Half {
     if longer.from == hours.from and can_finish(forecast.during(longer), visit, 0, other) {

@@ -53,7 +53,6 @@ pub proof fn timetables_in_shift(forecast: Forecast, steps: [Step], slots: [Slot
     prove every at in 0..slots.size {
       slots[0].work.from <= slots[at].work.from and slots[at].end() <= slots[slots.size - 1].work.to
     } by {
-      slots_are_in_order(forecast, steps, slots, 0, at)
       slots_are_in_order(forecast, steps, slots, at, slots.size - 1)
     }
   }
