@@ -391,7 +391,11 @@ fn first_mismatch(forecast: Forecast, steps: Visit) -> Mismatch? {
     ends = starts.later_by(previous.duration)
     starts = starts_among(forecast, steps[at], ready_after(forecast, previous, ends))
     if starts.spans.is_empty() { return mismatch(forecast, steps, at, ends) }
-    prove covers(starts.spans, 2 * starts.spans[0].from)
+
+    // The first of those starts shows that this step can be reached.
+    prove can_reach(forecast, steps, at, 2 * starts.spans[0].from) by {
+      prove covers(starts.spans, 2 * starts.spans[0].from)
+    }
   }
 
   none
