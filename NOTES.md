@@ -56,7 +56,8 @@ With a roster, rules 3, 6 and 10 hold for each shift, with time outside it count
 - A quoted cell may have several lines. But it's refused if a part of it, between commas or line
   breaks, is a time in a forecast or a roster, or a duration in a visit, since stray quotes may have
   swallowed a row.
-- With no roster, the report writes each time with the offset of the last sample that isn't after it.
+- With no roster, the report writes each time with the offset of the last sample that isn't after
+  it.
 - The clock is never read, so starts in the past are listed if the forecast covers them.
 - With no workable start, every step that fits nowhere on its own is named. If each of them fits, the
   first that can't follow the earlier ones is named, with its nearest miss on each side.
@@ -72,4 +73,6 @@ With a roster, rules 3, 6 and 10 hold for each shift, with time outside it count
   given. A shift inside an overlong gap is covered, and is lost to the gap.
 - Overtime is for the earliest start, at or after `from` and before `to`, that would work with no
   roster. It runs from `to` until the finish, however long, and whatever other shifts there are.
+- A time in a shift's part is written in UTC if the crew's clock would put it outside the years 0 to
+  9999.
 - The counts in `Workable shifts: 1 of 1000.` have no commas.

@@ -33,16 +33,36 @@ Build it with `stet release -o out/weather-window`, and run it on a forecast and
         From then, lift would run into the end of the forecast at 2027-01-07T20:00:00Z.
         It would have to begin 15m earlier, at 2027-01-07T16:30:00Z.
 
-It exits with 0 if there's a workable start, 1 if there's none, 2 for a mistake in the options or
-the files, and 3 if the report couldn't be written.
+Add a roster with `--shifts`, to see which of the crew's shifts can take the visit:
+
+    $ out/weather-window example/forecast.csv example/visit.csv --shifts example/shifts.csv
+    Workable shifts: 1 of 2.
+
+    == early, from 2027-01-07T06:00:00Z to 2027-01-07T12:15:00Z ==
+    2 ranges of workable start times.
+    ...
+
+    == late, from 2027-01-07T14:00:00Z to 2027-01-07T18:30:00Z ==
+    No workable start times.
+
+    Step 3, descend, is blocked. It needs 30m with wind of at most 12.
+      It fits on its own, but never after the steps before it.
+      Nearest miss with the crew too late: lift ends at 2027-01-07T18:15:00Z.
+        From then, descend would run into the end of the shift at 2027-01-07T18:30:00Z.
+        It would have to begin 15m earlier, at 2027-01-07T18:00:00Z.
+
+    With 15m of overtime, the crew could start at 2027-01-07T16:00:00Z and finish at 2027-01-07T18:45:00Z.
+
+It exits with 0 if there's a workable start (with a roster, in any shift), 1 if there's none, 2 for
+a mistake in the options or the files, and 3 if the report couldn't be written.
 
 ## The files
-Both are CSV in UTF-8, with a header. Speeds can be in any unit, so long as both files use the same
-one.
+All are CSV in UTF-8, with a header. Speeds can be in any unit, so long as the forecast and the
+visit use the same one.
 
 A forecast has to end with a line break (LF or CRLF), or it's refused, since it may have been cut
-short. A visit is read with or without one. So a cut in a visit isn't noticed, and nor is one just
-after a forecast's line break, which only shortens the forecast.
+short. A visit or a roster is read with or without one. So a cut in those may not be noticed, and
+nor is one just after a forecast's line break, which only shortens the forecast.
 
 **The forecast** has its samples in order of time. Any other columns are ignored.
 
@@ -63,6 +83,15 @@ Each time needs `Z` or an offset. An empty `wind` is a missing reading.
 A `pause_limit` lets the crew wait after that step, in wind up to that speed, and `max_pause` limits
 how long. With no `pause_limit`, the next step begins at once.
 
+**The roster** has a row for each shift, with times as in a forecast, and no other columns.
+
+    shift,from,to
+    early,2027-01-07T06:00:00Z,2027-01-07T12:15:00Z
+    late,2027-01-07T14:00:00Z,2027-01-07T18:30:00Z
+
+Shifts may come in any order, touch, overlap or share a name. They're reported in the roster's
+order, each with all its times in the offset of its `from`.
+
 ## What counts as safe
 Working or pausing may touch the stretch between two samples, however briefly, only if both readings
 are there and at or under the limit, and the samples are at most an hour apart. For a sparser
@@ -76,9 +105,18 @@ lengths. That's safe as far as the start in the warning under it, or to the end 
 has none. The range's later starts still work, but may need different pauses. The margin is for the
 timetable as printed, and a slid one may have less to spare.
 
+Each shift is planned on its own, with the time outside it counted as unsafe, so shifts that touch
+are never joined. The whole visit, pauses included, has to lie inside the shift, and may begin
+exactly at `from` and end exactly at `to`. A stretch that's partly in the shift is still judged by
+both its readings and its whole length.
+
+A shift with no workable start is quoted overtime if some start in it would work with no roster.
+That's for the earliest such start, with the shortest pauses. It never makes the shift workable.
+
 ## What's proved
-These proofs begin once the forecast and the visit have been read, and stop before the results are
-put into words. They cover any forecast and visit, and every start and pause to the half second.
+These proofs begin once the files have been read, and stop before the results are put into words.
+They cover any forecast, visit and roster, and every start and pause to the half second. With a
+roster, the first two lists hold for each shift, with the time outside it counted as unsafe.
 
 If there's a workable start:
 - The ranges hold every workable start, and no other. They're in order and don't overlap, and none
@@ -95,28 +133,40 @@ If there's a workable start:
 
 If there's none:
 - Something is always found to blame, and never for a visit that's workable.
-- Unless the forecast has fewer than two samples, the steps that fit nowhere are all named, and no
-  others. If each fits on its own, the first that can't follow the earlier ones is named.
+- Unless the forecast has fewer than two samples or covers none of the shift, the steps that fit
+  nowhere are all named, and no others. If each fits on its own, the first that can't follow the
+  earlier ones is named.
 - A step's longest window is safe for it, and no safe time is longer.
 - A nearest miss is a time when the step before can really end, and one when the blocked step fits.
   No miss on that side is nearer, and a side is left out only if it has no miss.
 - If the crew is too early and may pause, the pause would run into something or last too long.
-- What ends a window, or what a step or a pause would run into, is in the forecast and is the first
-  thing in its way. "Wind of up to" is the higher of that stretch's two readings.
+- What ends a window, or what a step or a pause would run into, is in the forecast or is the shift's
+  end, and is the first thing in its way. The shift's end wins a tie. "Wind of up to" is the higher
+  of that stretch's two readings.
+
+For each shift:
+- Every start in a range has a safe timetable that lies inside the shift. A sample timetable stays
+  inside it too, when it's slid to the latest start that's found for it.
+- If any safe timetable lies inside the shift, the shift is workable and that start is in a range.
+- Overtime is found just when the shift has no workable start, and some start in it would work with
+  no roster. It's for the earliest of those. If the shift ran on for that long, the visit could be
+  finished safely from that start. If it ended even a second sooner, it couldn't be from any.
 
 One thing is proved about reading: a forecast that stops inside a line is never accepted.
 
 One proof covers the whole program, including reading and printing: no input makes it panic, as an
-overflow or a bad index would. It can still run out of memory. The two searches, for starts and for
-what's to blame, are also proved to end.
+overflow or a bad index would. It can still run out of memory. The searches for starts, for what's
+to blame and for overtime are also proved to end.
 
 ## What's only tested
 - Reading the options and the files, including that a mistake is refused and that no row is lost.
   The message for a cut forecast is tested by cutting one at every byte inside its lines.
 - The report's words, times and numbers, including that a slide which stops short gets its warning,
   and the exit codes. Reports of workable starts are compared word for word with a slow model's, on
-  generated files. Those of blocked visits have examples.
-- How much of the forecast a step loses to each cause, against the same model.
-- Speed. A year of samples at one a minute, with a visit of a few steps, takes about a second.
+  generated files, as are a roster's count, headings and overtime. The reasons for a blocked visit,
+  and a shift's offset, have examples.
+- How much of the forecast or the shift a step loses to each cause, against the same model.
+- Speed. A year of samples at one a minute, with a visit of a few steps, takes about a second, with
+  or without a thousand eight-hour shifts. Each shift takes time in proportion to its samples.
 
 No rule depends on the program checking its own answer as it runs.
