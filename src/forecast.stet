@@ -157,6 +157,8 @@ pub fn Forecast.hazard(self, stretch: Size, limit: Speed) -> Hazard? {
 // Returns `(begin, end)`, where the samples numbered `begin..end` are those at the ends of the
 // stretches that the shift touches. With no shift, that's all of them.
 pub fn Forecast.shift_samples(self) -> (Size, Size) {
+  claim result.1 <= @samples.size  // This keeps guards out of the loop that finds windows.
+
   hours = @shift else return (0, @samples.size)
   begin = @samples.partition_point(sample => sample.time <= hours.from) - 1
   end = @samples.partition_point(sample => sample.time < hours.to) + 1
