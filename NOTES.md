@@ -1,7 +1,13 @@
 # Notes
 
 ## Open questions about the spec
-None.
+**Adding up the pauses can give an unsafe start. What should `--suggest-later` say then?** The later
+start moves steps into time that was only judged by a pause's limit, or another step's. Say that a
+45m climb, with a limit of 12, begins at 06:00, and the crew waits out a reading of 13.5 at 08:00 to
+lift at 09:00. The sum gives 08:15, which has the crew climb in that wind. The ticket asks for a
+line under every timetable with a pause, but rule 1 outranks it, so such a timetable gets none.
+Would you rather have a line that says why, or a later start that saves just some of the waiting?
+**The same sum is just as unsafe when it's done by hand.**
 
 ## Rules that must always hold
 1. My crew is never working or pausing in a stretch that has a reading over the limit at either
@@ -20,6 +26,10 @@ None.
     crew out before its shift begins or after it ends.
 12. I'm shown every start from which the visit can be safely finished inside the shift.
 13. The overtime that I'm quoted is enough to finish safely, and no less would do.
+14. A suggested start leaves time for every step at full length, and finishes exactly when its sample
+    timetable does. Rules 1, 2 and 11 hold for a crew that starts then and takes no pauses.
+15. `--suggest-later` only adds lines. The rest of the report, and the exit code, are the same as
+    without it.
 
 With a roster, rules 3, 6 and 10 hold for each shift, with time outside it counted as unsafe.
 
@@ -32,7 +42,8 @@ With a roster, rules 3, 6 and 10 hold for each shift, with time outside it count
 - A pause is optional. One that isn't taken needn't be within its limit, and none is taken after the
   last step. A `max_pause` with no `pause_limit` is refused.
 - A sample timetable takes each pause for as short a time as lets the visit finish.
-- The margin is the sample timetable's, as printed. A slid one may have less to spare.
+- The margin is the sample timetable's, as printed. A slid one, or a visit from a suggested start,
+  may have less to spare.
 - A timetable that can't slide to its range's last start is followed by a warning, even if it has no
   pause. That names the last start before it first turns unsafe, even if it's safe again further on,
   and the range's first start if it can't slide at all. A single start gets no warning.
@@ -76,3 +87,5 @@ With a roster, rules 3, 6 and 10 hold for each shift, with time outside it count
 - A time in a shift's part is written in UTC if the crew's clock would put it outside the years 0 to
   9999.
 - The counts in `Workable shifts: 1 of 1000.` have no commas.
+- A later start is suggested only if the visit is safe from it with no pauses. It isn't enough that
+  the start is in a range, since it may work only by pausing. No other start is offered in its place.
