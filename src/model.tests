@@ -112,6 +112,13 @@ pub fn last_slid_start(forecast: Forecast, timetable: [Activity]) -> Int {
   timetable[0].from + shift - 1
 }
 
+// Whether the steps can be done one straight after another, from the half second `start`.
+pub fn works_unpaused(forecast: Forecast, steps: [Step], start: Int) -> Bool {
+  step = steps.first() else return true
+  end = start + 2 * step.duration
+  is_within(forecast, start, end, step.limit) and works_unpaused(forecast, steps[1..], end)
+}
+
 // Returns the half seconds at which the steps can all be done.
 pub fn workable_halves(forecast: Forecast, steps: [Step]) -> List<Int> {
   step = steps[0]

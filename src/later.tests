@@ -1,0 +1,72 @@
+import ./helpers { every_ten, hours, step }
+import ./model
+import ./visit { Pause }
+
+fn suggested(forecast: Forecast, visit: Visit) -> List<Time?> {
+  find_starts(forecast, visit, timetable.find_openings(forecast, visit))
+}
+
+test "the start is later by all the pauses together" {
+  visit = [step(3, 9, Pause { limit: 9 }), step(4, 7, Pause { limit: 9 }), step(10, 5)]
+  forecast = every_ten([9, 9, 7, 7, 5, 5])
+  expect suggested(forecast, visit) == [33]
+  expect suggested(forecast.during(hours(32, 50)), visit) == [33]
+}
+
+test "a timetable with no pause gets no later start" {
+  visit = [step(5, 9, Pause { limit: 9 }), step(10, 5)]
+  expect suggested(every_ten([5, 5, 5]), visit) == [none]
+  expect suggested(every_ten([9, 5, 5]).during(hours(5, 20)), visit) == [none]
+}
+
+test "a step is never moved into wind that the crew could only wait out" {
+  visit = [step(5, 8, Pause { limit: 9 }), step(10, 5)]
+  expect suggested(every_ten([8, 8, 8, 5, 5]), visit) == [25]
+  expect suggested(every_ten([8, 8, 8.001, 5, 5]), visit) == [none]
+}
+
+test "a moved step may begin just as the wind drops, but not a second before" {
+  forecast = every_ten([8, 8, 8, 9, 8, 5, 5])
+  expect suggested(forecast, [step(10, 8, Pause { limit: 9 }), step(10, 5)]) == [40, none]
+  expect suggested(forecast, [step(11, 8, Pause { limit: 9 }), step(10, 5)]) == [none]
+}
+
+test "a step in the middle may be the one that can't move" {
+  visit = [step(5, 9), step(5, 8, Pause { limit: 9 }), step(10, 5)]
+  expect suggested(every_ten([8, 8, 9, 5, 5]), visit) == [none]
+}
+
+test "a step is never moved into wind that only a later step could work in" {
+  visit = [step(5, 6), step(20, 9, Pause { limit: 6 }), step(10, 5)]
+  expect suggested(every_ten([6, 6, 9, 6, 5, 5]), visit) == [none]
+}
+
+fn paused(opening: Opening) -> Int { opening.timetable.sum(slot => slot.end() - slot.work.to) }
+
+test "the later starts match a model that adds up the pauses, and tries the result" (seed: u64) {
+  for case in model.cases_with_shifts(seed) {
+    openings = timetable.find_openings(case.forecast, case.visit)
+    for at, found in find_starts(case.forecast, case.visit, openings) {
+      start = openings[at].starts.from + paused(openings[at])
+      if paused(openings[at]) > 0 and model.works_unpaused(case.forecast, case.visit, 2 * start) {
+        expect found == start
+      } else {
+        expect found is none
+      }
+    }
+  }
+}
+
+test "the model's cases include pauses that can be saved, and pauses that can't" {
+  var outcomes = Set<Bool>()
+  for seed in 0..50 {
+    for case in model.cases(u64(seed)) {
+      openings = timetable.find_openings(case.forecast, case.visit)
+      for at, found in find_starts(case.forecast, case.visit, openings) {
+        if paused(openings[at]) > 0 { outcomes.add(found is none) }
+      }
+    }
+  }
+
+  expect outcomes.size == 2
+}
