@@ -1,4 +1,4 @@
-// weather-window FORECAST VISIT [--max-gap LENGTH] [--shifts FILE]
+// weather-window FORECAST VISIT [--max-gap LENGTH] [--shifts FILE] [--suggest-later]
 //
 // Reads the files, searches, and prints the report.
 must not panic
@@ -9,6 +9,7 @@ import io
 import system
 import ./forecast { Forecast }
 import ./input
+import ./later
 import ./notation { Zone }
 import ./plan { Plan }
 import ./report { Scope }
@@ -18,10 +19,11 @@ import ./visit { Visit }
 
 // Finds the times when every step of a turbine visit can be done within its wind limit.
 data Options {
-  forecast: cli.File,  // a CSV file with the columns time and wind
-  visit: cli.File,     // a CSV file with step, duration, wind_limit, pause_limit and max_pause
-  max_gap: Gap = 1h,   // samples that are further apart than this have unsafe time between them
-  shifts: cli.File?,   // a CSV file with shift, from and to, to plan each shift on its own
+  forecast: cli.File,   // a CSV file with the columns time and wind
+  visit: cli.File,      // a CSV file with step, duration, wind_limit, pause_limit and max_pause
+  max_gap: Gap = 1h,    // samples that are further apart than this have unsafe time between them
+  shifts: cli.File?,    // a CSV file with shift, from and to, to plan each shift on its own
+  suggest_later: Bool,  // show the later start that saves a timetable's pauses, if it's safe
 }
 
 type Gap = Duration where it >= 1s, "must be at least a second"
@@ -48,18 +50,35 @@ fn read_file<T: Owned>(
   }
 }
 
-fn print_plan(zone: Zone, scope: Scope, visit: Visit, plan: Plan, print: fn([u8]) fails io.Error) {
+// `forecast` is the one that the plan was made from, with its shift if it has one.
+fn print_plan(
+  zone: Zone,
+  forecast: Forecast,
+  visit: Visit,
+  plan: Plan,
+  suggests_later: Bool,
+  print: fn([u8]) fails io.Error,
+) {
   match plan {
     :workable(openings) => {
+      later_starts = if suggests_later { later.find_starts(forecast, visit, openings) } else { [] }
       print(report.heading(openings.size))
-      for opening in openings { print(report.opening_text(zone, visit, opening)) }
+      for at, opening in openings {
+        print(report.opening_text(zone, visit, opening))
+        if suggests_later and later_starts[at] is some(start) {
+          print(report.later_start_text(zone, opening, start))
+        }
+      }
     }
-    :blocked(blocker) => print(report.blocker_text(zone, scope, visit, blocker))
+    :blocked(blocker) => {
+      scope: Scope = if forecast.shift is none { :forecast } else { :shift }
+      print(report.blocker_text(zone, scope, visit, blocker))
+    }
   }
 }
 
 // Returns whether any shift has a workable start.
-fn report_shifts(forecast: Forecast, visit: Visit, shifts: Roster) -> Bool {
+fn report_shifts(forecast: Forecast, visit: Visit, shifts: Roster, suggests_later: Bool) -> Bool {
   proved require forecast.shift is none
 
   plans = plan.for_shifts(forecast, visit, shifts)
@@ -69,7 +88,7 @@ fn report_shifts(forecast: Forecast, visit: Visit, shifts: Roster) -> Bool {
     for at, shift in shifts {
       zone = Zone.fixed(shift.offset)
       print(report.shift_heading(zone, shift))
-      print_plan(zone, :shift, visit, plans[at].plan, print)
+      print_plan(zone, forecast.during(shift.hours), visit, plans[at].plan, suggests_later, print)
       if plans[at].overtime is some(overtime) { print(report.overtime_text(zone, overtime)) }
     }
   })
@@ -84,11 +103,12 @@ fn run(options: Options) -> Bool {
   (forecast, zone) = read_file(options.forecast, bytes => input.read_forecast(bytes, max_gap))
   visit = read_file(options.visit, bytes => input.read_visit(bytes))
   if options.shifts is some(file) {
-    return report_shifts(forecast, visit, read_file(file, bytes => input.read_roster(bytes)))
+    shifts = read_file(file, bytes => input.read_roster(bytes))
+    return report_shifts(forecast, visit, shifts, options.suggest_later)
   }
 
   plan = Plan.of(forecast, visit)
-  io.with_stdout(print => print_plan(zone, :forecast, visit, plan, print))
+  io.with_stdout(print => print_plan(zone, forecast, visit, plan, options.suggest_later, print))
   plan is :workable(_)
 }
 

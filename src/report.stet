@@ -5,7 +5,7 @@ import ./blockers { Blocker, Misfit, Mismatch, NearMiss, Obstacle }
 import ./notation { Zone, duration_text, speed_text }
 import ./overtime { Overtime }
 import ./roster { Shift }
-import ./times { Span }
+import ./times { Span, Time }
 import ./timetable { Opening, Period, Slot }
 import ./visit { Step }
 
@@ -57,6 +57,13 @@ pub fn opening_text(zone: Zone, steps: [Step], opening: Opening) -> Text {
   "\nStart {starts}.\nSample timetable, with a tightest margin of {margin}:\n"
     + timetable_text(zone, steps, opening.timetable)
     + slide_warning(zone, opening)
+}
+
+pub fn later_start_text(zone: Zone, opening: Opening, start: Time) -> Text {
+  proved require start > opening.starts.from
+
+  delay = duration_text(start - opening.starts.from)
+  "To finish at the same time with no pauses, start {delay} later, at {zone.time_text(start)}.\n"
 }
 
 fn span_text(zone: Zone, span: Span) -> Text {
