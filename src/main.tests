@@ -291,15 +291,25 @@ fn single_spaced(text: Str) -> Text {
   text.lines().map(line => "{line.words().list().join(" ")}\n").join("")
 }
 
+// Runs a command without --suggest-later and then with it, and expects that to only add lines.
+fn run_both_ways(command: Str) -> (CommandResult, CommandResult) {
+  plain = run_command(command)
+  suggesting = run_command("{command} --suggest-later")
+  rest = suggesting.stdout.split('\n').filter(line => not line.starts_with("To finish at "))
+  expect CommandResult { ..suggesting, stdout: rest.join("\n") } == plain
+  (plain, suggesting)
+}
+
 test "the whole report matches the slow model's" (seed: u64) with scenarios {
   with_tool(() => {
     for case in model.cases(seed) {
       write_file("forecast", model_text.forecast_file(case))
       write_file("visit", model_text.visit_file(case))
-      result = run_command("forecast visit --max-gap {case.forecast.max_gap}s")
-      if model_text.report(case) is some(expected) {
+      (result, suggesting) = run_both_ways("forecast visit --max-gap {case.forecast.max_gap}s")
+      if model_text.report(case, suggests_later: false) is some(expected) {
         expect result.exit_code == 0
         expect single_spaced(result.stdout) == expected
+        expect single_spaced(suggesting.stdout) == model_text.report(case, suggests_later: true)
       } else {
         expect result.exit_code == 1
         expect result.stdout.starts_with("No workable start times.\n")
@@ -1061,10 +1071,13 @@ test "a roster's report matches the slow model's" (seed: u64) with scenarios {
       write_file("forecast", model_text.forecast_file(case))
       write_file("visit", model_text.visit_file(case))
       write_file("shifts", model_text.roster_file(shifts))
-      result = run_command("forecast visit --shifts shifts --max-gap {case.forecast.max_gap}s")
-      expected = model_text.roster_report(case, shifts)
+      (result, suggesting) =
+        run_both_ways("forecast visit --shifts shifts --max-gap {case.forecast.max_gap}s")
+      expected = model_text.roster_report(case, shifts, suggests_later: false)
       expect single_spaced(without_reasons(result.stdout)) == expected
       expect result.exit_code == if expected.starts_with("Workable shifts: 0 ") { 1 } else { 0 }
+      expect single_spaced(without_reasons(suggesting.stdout))
+        == model_text.roster_report(case, shifts, suggests_later: true)
     }
   })
 }

@@ -10,6 +10,13 @@ fn time_text(half: Int) -> Text {
   "2027-01-07T06:{(second / 60).zero_pad(2)}:{(second % 60).zero_pad(2)}-03:30"
 }
 
+fn length_text(halves: Int) -> Text {
+  expect halves % 2 == 0
+  seconds = halves / 2
+  (if seconds >= 60 { "{seconds / 60}m" } else { "" })
+    + if seconds % 60 > 0 { "{seconds % 60}s" } else { "" }
+}
+
 fn speed_text(speed: Speed?) -> Text {
   speed.map(known => known.text().without_trailing_zeros()) else ""
 }
@@ -48,8 +55,18 @@ fn row(forecast: Forecast, name: Str, activity: Activity) -> (Text, Speed) {
   ("{name} {time_text(from)} {time_text(to)} {speeds}\n", limit - wind)
 }
 
+// `paused` is the total of the pauses in the timetable that begins at `start`.
+fn suggestion(case: Case, start: Int, paused: Int) -> Text {
+  if paused == 0 or not model.works_unpaused(case.forecast, case.visit, start + paused) {
+    return ""
+  }
+
+  "To finish at the same time with no pauses, start {length_text(paused)} later, "
+    + "at {time_text(start + paused)}.\n"
+}
+
 // Each step begins as soon as it can, if the later ones are to follow.
-fn timetable(case: Case, first_start: Int, last_start: Int) -> Text {
+fn timetable(case: Case, first_start: Int, last_start: Int, suggests_later: Bool) -> Text {
   var plan = List<(Text, Activity)>(), start = first_start
   for at, step in case.visit {
     end = start + 2 * step.duration
@@ -68,14 +85,16 @@ fn timetable(case: Case, first_start: Int, last_start: Int) -> Text {
   stop = model.last_slid_start(case.forecast, plan.map(line => line.1))
   warning = "Don't slide this timetable past a start of {time_text(stop)}. "
     + "A later start may need different pauses.\n"
+  paused = plan.filter(line => line.0 == "(pause)").sum(line => line.1.to - line.1.from)
   "Sample timetable, with a tightest margin of {speed_text(rows.map(line => line.1).min())}:\n"
     + "step from to wind limit margin\n"
     + rows.map(line => line.0).join("")
-    + if stop < last_start { warning } else { "" }
+    + (if stop < last_start { warning } else { "" })
+    + if suggests_later { suggestion(case, first_start, paused) } else { "" }
 }
 
 // The report with single spaces between its words, or none if no start is workable.
-pub fn report(case: Case) -> Text? {
+pub fn report(case: Case, suggests_later: Bool) -> Text? {
   starts = model.workable_halves(case.forecast, case.visit)
   if starts.is_empty() { return none }
 
@@ -89,7 +108,7 @@ pub fn report(case: Case) -> Text? {
       "\nStart any time from {time_text(first)} to {time_text(lasts[at])}.\n"
     }
 
-    text += timetable(case, first, lasts[at])
+    text += timetable(case, first, lasts[at], suggests_later)
   }
 
   text
@@ -101,19 +120,18 @@ fn overtime(case: Case, shift: Hours) -> Text? {
     .first_where(half => 2 * shift.from <= half < 2 * shift.to)
   endless = case.forecast.during(Span { from: shift.from, to: 999 })
   finish = try model.end_halves(endless, case.visit).min()
-  late = finish / 2 - shift.to
-  length = (if late >= 60 { "{late / 60}m" } else { "" })
-    + if late % 60 > 0 { "{late % 60}s" } else { "" }
+  length = length_text(finish - 2 * shift.to)
   "\nWith {length} of overtime, the crew could start at {time_text(start)} "
     + "and finish at {time_text(finish)}.\n"
 }
 
 // The report for a roster, without the reasons that a shift is blocked.
-pub fn roster_report(case: Case, shifts: [Hours]) -> Text {
+pub fn roster_report(case: Case, shifts: [Hours], suggests_later: Bool) -> Text {
   var text = "", workable_count = 0
   for shift in shifts {
     text += "\n== crew, from {time_text(2 * shift.from)} to {time_text(2 * shift.to)} ==\n"
-    if report(Case { ..case, forecast: case.forecast.during(shift) }) is some(part) {
+    if report(Case { ..case, forecast: case.forecast.during(shift) }, suggests_later)
+        is some(part) {
       workable_count += 1
       text += part
     } else {

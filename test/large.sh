@@ -20,6 +20,15 @@ timeout 30 "$PROGRAM" forecast.csv visit.csv > out
 [ "$(head -n 1 out)" = '175,199 ranges of workable start times.' ]
 [ "$(grep -c 'tightest margin of 1:' out)" = 175199 ]
 
+# Every one of those pauses adds up to a climb in the last gust, so no later start is suggested.
+timeout 30 "$PROGRAM" forecast.csv visit.csv --suggest-later > suggested
+cmp out suggested
+
+# Without that gust, they're all given the same start.
+sed '/^2027-12-31T23:56/s/,14$/,10/' forecast.csv > eased.csv
+timeout 30 "$PROGRAM" eased.csv visit.csv --suggest-later > out
+[ "$(grep -c '^To finish .* later, at 2027-12-31T23:56:00Z' out)" = 175199 ]
+
 sed 's/,15$/,13/' visit.csv > blocked.csv
 code=0
 timeout 30 "$PROGRAM" forecast.csv blocked.csv > out || code=$?
