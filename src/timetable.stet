@@ -380,7 +380,7 @@ pub proof fn late_crew_is_never_exposed(
   prove every slot in opening.timetable { slot.is_safe_slid(forecast, 2 * delay) }
 }
 
-spec fn is_calm(forecast: Forecast, second: Int, limit: Speed) -> Bool {
+pub spec fn is_calm(forecast: Forecast, second: Int, limit: Speed) -> Bool {
   any at in 1..forecast.samples.size {
     before = forecast.samples[at - 1]
     after = forecast.samples[at]
@@ -390,7 +390,13 @@ spec fn is_calm(forecast: Forecast, second: Int, limit: Speed) -> Bool {
   }
 }
 
-proof fn safe_time_is_calm(forecast: Forecast, from: Time, to: Time, limit: Speed, second: Time) {
+pub proof fn safe_time_is_calm(
+  forecast: Forecast,
+  from: Time,
+  to: Time,
+  limit: Speed,
+  second: Time,
+) {
   require forecast.is_safe(2 * from, 2 * to, limit) and from <= second < to
   claim is_calm(forecast, second, limit)
 }
