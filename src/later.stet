@@ -69,7 +69,6 @@ pub fn find_starts(forecast: Forecast, visit: Visit, openings: [Opening]) -> Lis
       }
     }
 
-    prove work_time(visit[..at + 1]) == work_time(visit[..at]) + step.duration
     starts = safe_starts(forecast, step, starts)
   }
 
@@ -126,7 +125,6 @@ pub proof fn later_crew_is_never_exposed(
   claim is_calm(forecast, second, visit[at].limit)
 
   spec from = start + work_time(visit[..at])
-  prove works_unpaused(forecast, visit, start, 0)
   timetable.safe_time_is_calm(forecast, from, from + visit[at].duration, visit[at].limit, second)
 }
 

@@ -53,6 +53,7 @@ pub proof fn timetables_in_shift(forecast: Forecast, steps: [Step], slots: [Slot
     prove every at in 0..slots.size {
       slots[0].work.from <= slots[at].work.from and slots[at].end() <= slots[slots.size - 1].work.to
     } by {
+      // Each slot begins as the one before it ends, so none lies outside the first and the last.
       slots_are_in_order(forecast, steps, slots, at, slots.size - 1)
     }
   }
