@@ -53,6 +53,19 @@ Add a roster with `--shifts`, to see which of the crew's shifts can take the vis
 
     With 15m of overtime, the crew could start at 2027-01-07T16:00:00Z and finish at 2027-01-07T18:45:00Z.
 
+Add `--suggest-later`, with or without a roster, to have the crew do its waiting at base. A
+timetable's pauses are added up, and if it's safe to start that much later, one more line says so:
+
+    $ out/weather-window example/forecast.csv example/visit.csv --suggest-later
+    ...
+      descend  2027-01-07T11:30:00Z  2027-01-07T12:00:00Z   7.7     12     4.3
+    Don't slide this timetable past a start of 2027-01-07T09:30:00Z. A later start may need different pauses.
+    To finish at the same time with no pauses, start 15m later, at 2027-01-07T09:15:00Z.
+    ...
+
+**If a timetable has a pause but gets no such line, don't do the sum by hand.** Starting that much
+later, with no pauses, would put a step in wind over its limit.
+
 It exits with 0 if there's a workable start (with a roster, in any shift), 1 if there's none, 2 for
 a mistake in the options or the files, and 3 if the report couldn't be written.
 
@@ -105,6 +118,11 @@ lengths. That's safe as far as the start in the warning under it, or to the end 
 has none. The range's later starts still work, but may need different pauses. The margin is for the
 timetable as printed, and a slid one may have less to spare.
 
+A suggested start moves steps to new times, where each is judged again by its own limit. So a gust
+that the crew may wait out, but can't work in, can rule one out. A visit from a suggested start may
+have less to spare than the timetable's margin. The slide warning doesn't apply to it, since that's
+for keeping the pauses.
+
 Each shift is planned on its own, with the time outside it counted as unsafe, so shifts that touch
 are never joined. The whole visit, pauses included, has to lie inside the shift, and may begin
 exactly at `from` and end exactly at `to`. A stretch that's partly in the shift is still judged by
@@ -130,6 +148,11 @@ If there's a workable start:
 - A timetable stays safe, pauses included, at every point as it slides to the latest start that's
   found for it. That start is in its range. If it's before the range's end, the timetable is unsafe
   half a second past it.
+- A later start is the timetable's start plus all its pauses. From it, with every step at full length
+  and no pauses, the visit ends exactly when the timetable does. It stays inside any shift, and in
+  each second the crew is between two readings that are close enough, and within its step's limit.
+- A later start is found for every timetable that has a pause, unless it would be unsafe, and for no
+  other.
 
 If there's none:
 - Something is always found to blame, and never for a visit that's workable.
@@ -165,8 +188,11 @@ to blame and for overtime are also proved to end.
   and the exit codes. Reports of workable starts are compared word for word with a slow model's, on
   generated files, as are a roster's count, headings and overtime. The reasons for a blocked visit,
   and a shift's offset, have examples.
+- That `--suggest-later` prints each later start that's found, with its length and in its place, and
+  changes nothing else in the report or the exit code. Each generated case is run with and without it.
 - How much of the forecast or the shift a step loses to each cause, against the same model.
 - Speed. A year of samples at one a minute, with a visit of a few steps, takes about a second, with
   or without a thousand eight-hour shifts. Each shift takes time in proportion to its samples.
 
-No rule depends on the program checking its own answer as it runs.
+Each later start is checked against the forecast as the program runs, and left out if it's unsafe.
+That check is proved to be exact. No other rule depends on the program checking its own answer.
