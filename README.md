@@ -133,26 +133,26 @@ That's for the earliest such start, with the shortest pauses. It never makes the
 
 ## What's proved
 These proofs begin once the files have been read, and stop before the results are put into words.
-They cover any forecast, visit and roster, and every start and pause to the half second. With a
-roster, the first two lists hold for each shift, with the time outside it counted as unsafe.
+They cover any forecast, visit and roster. Times are whole seconds, but the proofs count in half
+seconds, so they also cover starts and pauses in between. With a roster, the first two lists hold
+for each shift, with the time outside it counted as unsafe.
 
 If there's a workable start:
 - The ranges hold every workable start, and no other. They're in order and don't overlap, and none
   is split in two, since a start half a second outside a range doesn't work.
 - Each timetable has every step in order and at full length, and pauses only where, and for as long
   as, the visit allows. If a pause ended any sooner, the later steps couldn't be done.
-- In each second of a timetable, the crew is between two readings that are close enough together,
-  and within the limit for what it's doing.
+- In each second of a timetable, the crew is between two readings that are at most `--max-gap`
+  apart, and both within the limit for what it's doing.
 - A timetable's winds are the highest readings that count, and its tightest margin is the least that
   any of its steps or pauses has to spare.
-- A timetable stays safe, pauses included, at every point as it slides to the latest start that's
-  found for it. That start is in its range. If it's before the range's end, the timetable is unsafe
-  half a second past it.
-- A later start is the timetable's start plus all its pauses. From it, with every step at full length
-  and no pauses, the visit ends exactly when the timetable does. It stays inside any shift, and in
-  each second the crew is between two readings that are close enough, and within its step's limit.
-- A later start is found for every timetable that has a pause, unless it would be unsafe, and for no
-  other.
+- A timetable stays safe, pauses included, all the way as it slides to the start in its warning, or
+  to the end of its range if it needs no warning. A warning's start is in the range, and half a
+  second past it the timetable is unsafe.
+- A start from `--suggest-later` is the timetable's start plus all its pauses. From it, with every
+  step at full length and no pauses, the visit is safe, stays inside any shift, and ends exactly
+  when the timetable does.
+- That start is found whenever the timetable has a pause and the start is safe, and never otherwise.
 
 If there's none:
 - Something is always found to blame, and never for a visit that's workable.
@@ -160,8 +160,9 @@ If there's none:
   nowhere are all named, and no others. If each fits on its own, the first that can't follow the
   earlier ones is named.
 - A step's longest window is safe for it, and no safe time is longer.
-- A nearest miss is a time when the step before can really end, and one when the blocked step fits.
-  No miss on that side is nearer, and a side is left out only if it has no miss.
+- A nearest miss gives a time when the step before can really end, and a time when the blocked step
+  fits on its own, though the steps after it may not. The nearest is found with the crew too early,
+  and the nearest with it too late. Either is left out only if there's no such miss.
 - If the crew is too early and may pause, the pause would run into something or last too long.
 - What ends a window, or what a step or a pause would run into, is in the forecast or is the shift's
   end, and is the first thing in its way. The shift's end wins a tie. "Wind of up to" is the higher
@@ -169,30 +170,33 @@ If there's none:
 
 For each shift:
 - Every start in a range has a safe timetable that lies inside the shift. A sample timetable stays
-  inside it too, when it's slid to the latest start that's found for it.
+  inside it too, when it's slid as far as it may go.
 - If any safe timetable lies inside the shift, the shift is workable and that start is in a range.
-- Overtime is found just when the shift has no workable start, and some start in it would work with
-  no roster. It's for the earliest of those. If the shift ran on for that long, the visit could be
-  finished safely from that start. If it ended even a second sooner, it couldn't be from any.
+- Overtime is found if, and only if, the shift has no workable start but some start in it would work
+  with no roster. It's for the earliest of those. With that much overtime, there's a safe timetable
+  from that start, and with a second less there's none from any. **That timetable may need pauses,
+  which the quote doesn't show, so working straight through may be unsafe.**
 
-One thing is proved about reading: a forecast that stops inside a line is never accepted.
+One thing is proved about reading: a forecast whose last line has no line break is never accepted.
 
-One proof covers the whole program, including reading and printing: no input makes it panic, as an
+One proof covers the whole program, including reading and printing: no input makes it crash, as an
 overflow or a bad index would. It can still run out of memory. The searches for starts, for what's
 to blame and for overtime are also proved to end.
 
 ## What's only tested
-- Reading the options and the files, including that a mistake is refused and that no row is lost.
-  The message for a cut forecast is tested by cutting one at every byte inside its lines.
+- Reading the options and the files, including that a mistake is refused, that no row is lost, and
+  that a reading is rounded up to three decimal places. A row between two stray quotes can still be
+  lost, if its own time or duration is mistyped too. The message for a cut forecast is tested by
+  cutting one at every byte inside its lines.
 - The report's words, times and numbers, including that a slide which stops short gets its warning,
   and the exit codes. Reports of workable starts are compared word for word with a slow model's, on
   generated files, as are a roster's count, headings and overtime. The reasons for a blocked visit,
   and a shift's offset, have examples.
-- That `--suggest-later` prints each later start that's found, with its length and in its place, and
+- That `--suggest-later` prints each start that it finds, with its length and in its place, and
   changes nothing else in the report or the exit code. Each generated case is run with and without it.
 - How much of the forecast or the shift a step loses to each cause, against the same model.
 - Speed. A year of samples at one a minute, with a visit of a few steps, takes about a second, with
   or without a thousand eight-hour shifts. Each shift takes time in proportion to its samples.
 
-Each later start is checked against the forecast as the program runs, and left out if it's unsafe.
+Each suggested start is checked against the forecast on every run, and left out if it's unsafe.
 That check is proved to be exact. No other rule depends on the program checking its own answer.
