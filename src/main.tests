@@ -1341,6 +1341,78 @@ test "a later start isn't suggested if it's in a range, but only works by pausin
   expect not output.contains("To finish")
 }
 
+test "an unsafe later start is warned against" with scenarios {
+  forecast = """
+    time,wind
+    2027-01-07T06:00:00Z,10
+    2027-01-07T07:00:00Z,10
+    2027-01-07T08:00:00Z,13.5
+    2027-01-07T09:00:00Z,7
+    2027-01-07T10:00:00Z,7
+    2027-01-07T11:00:00Z,7
+
+    """
+  visit = """
+    step,duration,wind_limit,pause_limit,max_pause
+    climb,45m,12,15,3h
+    lift,1h30m,8,,
+    """
+  expected = """
+    1 range of workable start times.
+
+    Start any time from 2027-01-07T06:00:00Z to 2027-01-07T06:15:00Z.
+    Sample timetable, with a tightest margin of 1:
+      step     from                  to                    wind  limit  margin
+      climb    2027-01-07T06:00:00Z  2027-01-07T06:45:00Z    10     12       2
+      (pause)  2027-01-07T06:45:00Z  2027-01-07T09:00:00Z  13.5     15     1.5
+      lift     2027-01-07T09:00:00Z  2027-01-07T10:30:00Z     7      8       1
+    Don't start 2h15m later with no pauses: climb would meet wind of up to 13.5, with a limit of 12.
+
+    """
+  expect run_suggesting(forecast, visit) == CommandResult { stdout: expected }
+}
+
+test "the warning names the first unsafe step, with the highest wind in all of it" with scenarios {
+  forecast = """
+    time,wind
+    2027-01-07T06:00:00Z,9
+    2027-01-07T07:00:00Z,9
+    2027-01-07T08:00:00Z,9
+    2027-01-07T09:00:00Z,9
+    2027-01-07T10:00:00Z,9
+    2027-01-07T11:00:00Z,11
+    2027-01-07T12:00:00Z,11
+    2027-01-07T13:00:00Z,12
+    2027-01-07T14:00:00Z,13
+    2027-01-07T15:00:00Z,14
+    2027-01-07T16:00:00Z,7
+    2027-01-07T17:00:00Z,7
+
+    """
+  visit = """
+    step,duration,wind_limit,pause_limit,max_pause
+    climb,30m,12,,
+    rig,2h,10,,
+    check,1h30m,10,15,
+    lift,1h,8,,
+    """
+  expected = """
+    1 range of workable start times.
+
+    Start at exactly 2027-01-07T06:00:00Z.
+    Sample timetable, with a tightest margin of 1:
+      step     from                  to                    wind  limit  margin
+      climb    2027-01-07T06:00:00Z  2027-01-07T06:30:00Z     9     12       3
+      rig      2027-01-07T06:30:00Z  2027-01-07T08:30:00Z     9     10       1
+      check    2027-01-07T08:30:00Z  2027-01-07T10:00:00Z     9     10       1
+      (pause)  2027-01-07T10:00:00Z  2027-01-07T16:00:00Z    14     15       1
+      lift     2027-01-07T16:00:00Z  2027-01-07T17:00:00Z     7      8       1
+    Don't start 6h later with no pauses: rig would meet wind of up to 14, with a limit of 10.
+
+    """
+  expect run_suggesting(forecast, visit) == CommandResult { stdout: expected }
+}
+
 test "--suggest-later takes no value" with scenarios {
   with_tool(() => {
     expect run_command("--suggest-later forecast visit").exit_code == 0
