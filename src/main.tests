@@ -295,7 +295,10 @@ fn single_spaced(text: Str) -> Text {
 fn run_both_ways(command: Str) -> (CommandResult, CommandResult) {
   plain = run_command(command)
   suggesting = run_command("{command} --suggest-later")
-  rest = suggesting.stdout.split('\n').filter(line => not line.starts_with("To finish at "))
+  rest = suggesting.stdout.split('\n').filter(line => {
+    not line.starts_with("To finish at ") and not line.starts_with("Don't start ")
+  })
+
   expect CommandResult { ..suggesting, stdout: rest.join("\n") } == plain
   (plain, suggesting)
 }

@@ -44,25 +44,49 @@ pub fn roster_file(shifts: [Hours]) -> Text {
     + shifts.map(shift => "crew,{time_text(2 * shift.from)},{time_text(2 * shift.to)}\n").join("")
 }
 
+fn highest_wind(forecast: Forecast, from: Int, to: Int) -> Speed {
+  winds = List.filled_by(to - from, i => {
+    model.wind_in(forecast, from + i) else panic("the wind is known all through a timetable")
+  })
+
+  winds.max() else panic("no step or pause is empty")
+}
+
 fn row(forecast: Forecast, name: Str, activity: Activity) -> (Text, Speed) {
   Activity { from, to, limit } = activity
-  wind = List
-      .filled_by(to - from, i => from + i)
-      .filter_map(half => model.wind_in(forecast, half))
-      .max()
-    else panic("a safe time has readings")
+  wind = highest_wind(forecast, from, to)
   speeds = [wind, limit, limit - wind].map(speed => speed_text(speed)).join(" ")
   ("{name} {time_text(from)} {time_text(to)} {speeds}\n", limit - wind)
 }
 
-// `paused` is the total of the pauses in the timetable that begins at `start`.
-fn suggestion(case: Case, start: Int, paused: Int) -> Text {
-  if paused == 0 or not model.works_unpaused(case.forecast, case.visit, start + paused) {
-    return ""
+// Says why the visit can't be done from `start` with no pauses.
+fn objection(case: Case, start: Int) -> Text {
+  var from = start
+  for at, step in case.visit {
+    to = from + 2 * step.duration
+    if not model.is_within(case.forecast, from, to, step.limit) {
+      wind = speed_text(highest_wind(case.forecast, from, to))
+      return "job{at} would meet wind of up to {wind}, with a limit of {speed_text(step.limit)}"
+    }
+
+    from = to
   }
 
-  "To finish at the same time with no pauses, start {length_text(paused)} later, "
-    + "at {time_text(start + paused)}.\n"
+  panic("an unsafe start has an unsafe step")
+}
+
+// Every timetable that pauses gets a safe later start, or a reason against it. `paused` is the
+// total of the pauses in the one that begins at `start`.
+fn suggestion(case: Case, start: Int, paused: Int) -> Text {
+  if paused == 0 { return "" }
+
+  delay = length_text(paused)
+  later = start + paused
+  if model.works_unpaused(case.forecast, case.visit, later) {
+    "To finish at the same time with no pauses, start {delay} later, at {time_text(later)}.\n"
+  } else {
+    "Don't start {delay} later with no pauses: {objection(case, later)}.\n"
+  }
 }
 
 // Each step begins as soon as it can, if the later ones are to follow.
