@@ -1,13 +1,7 @@
 # Notes
 
 ## Open questions about the spec
-**Adding up the pauses can give an unsafe start. What should `--suggest-later` say then?** The later
-start moves steps into time that was only judged by a pause's limit, or another step's. Say that a
-45m climb, with a limit of 12, begins at 06:00, and the crew waits out a reading of 13.5 at 08:00 to
-lift at 09:00. The sum gives 08:15, which has the crew climb in that wind. The ticket asks for a
-line under every timetable with a pause, but rule 1 outranks it, so such a timetable gets none.
-Would you rather have a line that says why, or a later start that saves just some of the waiting?
-**The same sum is just as unsafe when it's done by hand.**
+None.
 
 ## Rules that must always hold
 1. My crew is never working or pausing in a stretch that has a reading over the limit at either
@@ -30,6 +24,8 @@ Would you rather have a line that says why, or a later start that saves just som
     timetable does. Rules 1, 2 and 11 hold for a crew that starts then and takes no pauses.
 15. `--suggest-later` only adds lines. The rest of the report, and the exit code, are the same as
     without it.
+16. With `--suggest-later`, every timetable that pauses gets a safe later start, or a true reason
+    against it.
 
 With a roster, rules 3, 6 and 10 hold for each shift, with time outside it counted as unsafe.
 
@@ -89,3 +85,5 @@ With a roster, rules 3, 6 and 10 hold for each shift, with time outside it count
 - The counts in `Workable shifts: 1 of 1000.` have no commas.
 - A later start is suggested only if the visit is safe from it with no pauses. It isn't enough that
   the start is in a range, since it may work only by pausing. No other start is offered in its place.
+- The reason against a later start names only the first step that would be unsafe, with the highest
+  wind over all of that step.

@@ -1,8 +1,18 @@
-// Finds the later start that lets a crew do its waiting at base, and still finish at the same time.
-import ./forecast { Forecast }
-import ./times { Hours, Time }
-import ./timetable { Opening, Slot, is_calm, is_timetable }
+// Judges the later start that would let a crew do its waiting at base, and still finish at the same
+// time.
+import ./forecast { Forecast, Speed }
+import ./times { Hours, Seconds, Time }
+import ./timetable { Slot, is_calm, is_timetable }
 import ./visit { Step, Visit }
+
+// What would come of starting `delay` later than a timetable does, and taking no pauses.
+pub data Advice { delay: Seconds, verdict: Verdict }
+
+// Step number `at` is the first that would be unsafe, and `wind` is the highest in all of it.
+pub type Verdict = safe(start: Time) | too_windy(at: Size, wind: Speed)
+
+// No reading is over this, so a time is within it just if its wind is known.
+const no_limit: Speed = Speed.units(Int.max_value())
 
 spec fn work_time(steps: [Step]) -> Int { steps.sum(step => step.duration) }
 
@@ -10,92 +20,77 @@ spec fn pause_time(slots: [Slot]) -> Int {
   slots.sum(slot => if slot.pause is some(pause) { pause.to - pause.from } else { 0 })
 }
 
-// Whether the steps from number `first` on are safe, if the visit begins at `start` and has no
-// pauses.
-spec fn works_unpaused(forecast: Forecast, steps: [Step], start: Int, first: Int) -> Bool {
+// Whether the first `count` steps are safe, if the visit begins at `start` and has no pauses.
+spec fn works_unpaused(forecast: Forecast, steps: [Step], start: Int, count: Int) -> Bool {
   every at, step in steps {
-    if at >= first {
+    if at < count {
       step.can_start(forecast, 2 * (start + work_time(steps[..at])))
     }
   }
 }
 
-// For each opening, returns the start from which the visit ends with its timetable, but has no
-// pauses. That's none if the timetable has no pause, or if a step would be unsafe at its new time.
-// It takes all the openings at once, so that each step's windows are only found once.
-pub fn find_starts(forecast: Forecast, visit: Visit, openings: [Opening]) -> List<Time?> {
-  proved require every opening in openings { is_timetable(forecast, visit, opening.timetable) }
-  claim terminates
-  claim result.size == openings.size
-
-  // It's the timetable's start plus its pauses, and is given just when there's a pause and it's
-  // safe.
-  claim every i, opening in openings {
-    start = opening.timetable[0].work.from + pause_time(opening.timetable)
-    has_pause = any slot in opening.timetable { slot.pause is not none }
-    if has_pause and works_unpaused(forecast, visit, start, 0) {
-      result[i] is some(found) and found == start
-    } else {
-      result[i] is none
+spec fn Verdict.is_right(self, forecast: Forecast, steps: [Step], start: Int) -> Bool {
+  match self {
+    :safe(time) => time == start and works_unpaused(forecast, steps, start, steps.size)
+    :too_windy(at, wind) => {
+      if at >= steps.size { return false }
+      from = start + work_time(steps[..at])
+      works_unpaused(forecast, steps, start, at)
+        and not steps[at].can_start(forecast, 2 * from)
+        and forecast.is_peak(2 * from, 2 * (from + steps[at].duration), wind)
+        and wind > steps[at].limit
     }
   }
-
-  // It's later, and with every step at full length, the visit ends just as the timetable does.
-  claim every i, opening in openings {
-    if result[i] is some(start) {
-      start > opening.timetable[0].work.from
-        and start + work_time(visit) == opening.timetable[visit.size - 1].work.to
-    }
-  }
-
-  prove every opening in openings {
-    slots = opening.timetable
-    slots[0].work.from + pause_time(slots) + work_time(visit) == slots[visit.size - 1].work.to
-      and (pause_time(slots) > 0) == any slot in slots { slot.pause is not none }
-  } by {
-    times_add_up(forecast, visit, opening.timetable, visit.size)
-  }
-
-  // Going backward from the finish, each step has to end just as the next begins.
-  var starts: List<Time?> = openings.map(opening => some(opening.timetable[visit.size - 1].work.to))
-  for at, step in reverse visit {
-    invariant starts.size == openings.size
-    invariant every i, opening in openings {
-      start = opening.timetable[visit.size - 1].work.to - work_time(visit)
-      if starts[i] is some(time) {
-        time == start + work_time(visit[..at]) and works_unpaused(forecast, visit, start, at)
-      } else {
-        not works_unpaused(forecast, visit, start, at)
-      }
-    }
-
-    starts = safe_starts(forecast, step, starts)
-  }
-
-  List.filled_by(openings.size, at => {
-    start = try starts[at]
-    if start > openings[at].timetable[0].work.from { some(start) } else { none }
-  })
 }
 
-// For each of `ends`, returns when `step` would have to begin, or none if it's unsafe from then.
-fn safe_starts(forecast: Forecast, step: Step, ends: [Time?]) -> List<Time?> {
-  claim result.size == ends.size
-  claim every i in 0..ends.size {
-    if ends[i] is some(end) and step.can_start(forecast, 2 * (end - step.duration)) {
-      result[i] is some(start) and start == end - step.duration
-    } else {
-      result[i] is none
-    }
+pub fn advise(forecast: Forecast, visit: Visit, slots: [Slot]) -> Advice? {
+  proved require is_timetable(forecast, visit, slots)
+  claim terminates
+
+  // Every timetable that pauses gets advice, and no other does.
+  claim (result is not none) == any slot in slots { slot.pause is not none }
+
+  // It's about the timetable's start plus its pauses. From then, with every step at full length,
+  // the visit would end just as the timetable does.
+  claim if result is some(advice) {
+    start = slots[0].work.from + advice.delay
+    advice.delay == pause_time(slots)
+      and start + work_time(visit) == slots[slots.size - 1].work.to
+      and advice.verdict.is_right(forecast, visit, start)
   }
 
-  windows = forecast.windows(step.limit)
-  ends.map(maybe_end => {
-    end = try maybe_end
-    start = end - step.duration
-    window = try windows.get(windows.partition_point(window => window.to < end))
-    if window.from <= start { some(start) } else { none }
-  })
+  proof times_add_up(forecast, visit, slots, slots.size)
+  proof wind_is_known(forecast, visit, slots, slots.size)
+
+  delay = slots.sum(slot => slot.end() - slot.work.to)
+  if delay == 0 { return none }
+  Advice { delay, verdict: judge(forecast, visit, slots[0].work.from + delay) }
+}
+
+fn judge(forecast: Forecast, visit: Visit, start: Time) -> Verdict {
+  proved require forecast.is_safe(2 * start, 2 * (start + work_time(visit)), no_limit)
+  claim result.is_right(forecast, visit, start)
+
+  var from = start
+  for at, step in visit {
+    invariant from == start + work_time(visit[..at]) and works_unpaused(forecast, visit, start, at)
+
+    wind = forecast.peak(from, from + step.duration, no_limit)
+    if wind > step.limit { return :too_windy(at, wind) }
+    from += step.duration
+  }
+
+  :safe(start)
+}
+
+// The first `count` slots have no missing reading or overlong gap, and keep to the forecast and any
+// shift. So only wind can stop a step that's moved to another time inside them.
+proof fn wind_is_known(forecast: Forecast, steps: [Step], slots: [Slot], count: Int) {
+  require is_timetable(forecast, steps, slots) and 1 <= count <= slots.size
+  claim forecast.is_safe(2 * slots[0].work.from, 2 * slots[count - 1].end(), no_limit)
+  decreases count
+
+  if count > 1 { wind_is_known(forecast, steps, slots, count - 1) }
 }
 
 // The first `count` slots last as long as their work and their pauses, and no pause is empty.
@@ -115,11 +110,13 @@ proof fn times_add_up(forecast: Forecast, steps: [Step], slots: [Slot], count: I
 pub proof fn later_crew_is_never_exposed(
   forecast: Forecast,
   visit: Visit,
+  slots: [Slot],
   start: Time,
   at: Size,
   second: Time,
 ) {
-  require find_starts(forecast, visit, timetable.find_openings(forecast, visit)).has(start)
+  require is_timetable(forecast, visit, slots)
+  require advise(forecast, visit, slots) is some(advice) and advice.verdict == :safe(start)
   require at < visit.size
   require 0 <= second - start - work_time(visit[..at]) < visit[at].duration
   claim is_calm(forecast, second, visit[at].limit)
@@ -132,10 +129,12 @@ pub proof fn later_crew_is_never_exposed(
 pub proof fn later_crew_keeps_to_its_shift(
   forecast: Forecast,
   visit: Visit,
+  slots: [Slot],
   hours: Hours,
   start: Time,
 ) {
   require forecast.shift == some(hours)
-  require find_starts(forecast, visit, timetable.find_openings(forecast, visit)).has(start)
+  require is_timetable(forecast, visit, slots)
+  require advise(forecast, visit, slots) is some(advice) and advice.verdict == :safe(start)
   claim hours.from <= start and start + work_time(visit) <= hours.to
 }

@@ -23,7 +23,7 @@ data Options {
   visit: cli.File,      // a CSV file with step, duration, wind_limit, pause_limit and max_pause
   max_gap: Gap = 1h,    // samples that are further apart than this have unsafe time between them
   shifts: cli.File?,    // a CSV file with shift, from and to, to plan each shift on its own
-  suggest_later: Bool,  // show the later start that saves a timetable's pauses, if it's safe
+  suggest_later: Bool,  // show the later start that saves a timetable's pauses, or why it's unsafe
 }
 
 type Gap = Duration where it >= 1s, "must be at least a second"
@@ -61,12 +61,11 @@ fn print_plan(
 ) {
   match plan {
     :workable(openings) => {
-      later_starts = if suggests_later { later.find_starts(forecast, visit, openings) } else { [] }
       print(report.heading(openings.size))
-      for at, opening in openings {
+      for opening in openings {
         print(report.opening_text(zone, visit, opening))
-        if suggests_later and later_starts[at] is some(start) {
-          print(report.later_start_text(zone, opening, start))
+        if suggests_later and later.advise(forecast, visit, opening.timetable) is some(advice) {
+          print(report.advice_text(zone, visit, advice))
         }
       }
     }

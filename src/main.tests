@@ -1320,7 +1320,10 @@ test "a later start isn't suggested if it would be unsafe" with scenarios {
   with_tool(() => {
     plain = run_command("forecast visit")
     expect plain.stdout.contains("(pause)")
-    expect run_command("forecast visit --suggest-later") == plain
+    warning = "Don't start 2h10m later with no pauses: "
+      + "climb would meet wind of up to 13.5, with a limit of 12.\n"
+    expect run_command("forecast visit --suggest-later")
+      == CommandResult { ..plain, stdout: plain.stdout + warning }
   })
 }
 

@@ -2,10 +2,11 @@
 import printf
 import unicode
 import ./blockers { Blocker, Misfit, Mismatch, NearMiss, Obstacle }
+import ./later { Advice }
 import ./notation { Zone, duration_text, speed_text }
 import ./overtime { Overtime }
 import ./roster { Shift }
-import ./times { Span, Time }
+import ./times { Span }
 import ./timetable { Opening, Period, Slot }
 import ./visit { Step }
 
@@ -59,11 +60,16 @@ pub fn opening_text(zone: Zone, steps: [Step], opening: Opening) -> Text {
     + slide_warning(zone, opening)
 }
 
-pub fn later_start_text(zone: Zone, opening: Opening, start: Time) -> Text {
-  proved require start > opening.starts.from
+pub fn advice_text(zone: Zone, steps: [Step], advice: Advice) -> Text {
+  proved require if advice.verdict is :too_windy(at, _) { at < steps.size }
 
-  delay = duration_text(start - opening.starts.from)
-  "To finish at the same time with no pauses, start {delay} later, at {zone.time_text(start)}.\n"
+  delay = duration_text(advice.delay)
+  match advice.verdict {
+    :safe(start) => "To finish at the same time with no pauses, start {delay} later, "
+      + "at {zone.time_text(start)}.\n"
+    :too_windy(at, wind) => "Don't start {delay} later with no pauses: {name_of(steps[at])} would "
+      + "meet wind of up to {speed_text(wind)}, with a limit of {speed_text(steps[at].limit)}.\n"
+  }
 }
 
 fn span_text(zone: Zone, span: Span) -> Text {

@@ -20,9 +20,10 @@ timeout 30 "$PROGRAM" forecast.csv visit.csv > out
 [ "$(head -n 1 out)" = '175,199 ranges of workable start times.' ]
 [ "$(grep -c 'tightest margin of 1:' out)" = 175199 ]
 
-# Every one of those pauses adds up to a climb in the last gust, so no later start is suggested.
+# Every one of those pauses adds up to a climb in the last gust, so each is warned against.
 timeout 30 "$PROGRAM" forecast.csv visit.csv --suggest-later > suggested
-cmp out suggested
+[ "$(grep -c "^Don't start .*: climb would meet wind of up to 14," suggested)" = 175199 ]
+grep -v "^Don't start " suggested | cmp out -
 
 # Without that gust, they're all given the same start.
 sed '/^2027-12-31T23:56/s/,14$/,10/' forecast.csv > eased.csv
