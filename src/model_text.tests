@@ -90,7 +90,13 @@ fn suggestion(case: Case, start: Int, paused: Int) -> Text {
 }
 
 // Each step begins as soon as it can, if the later ones are to follow.
-fn timetable(case: Case, first_start: Int, last_start: Int, suggests_later: Bool) -> Text {
+fn timetable(
+  case: Case,
+  kind: Str,
+  first_start: Int,
+  last_start: Int,
+  suggests_later: Bool,
+) -> Text {
   var plan = List<(Text, Activity)>(), start = first_start
   for at, step in case.visit {
     end = start + 2 * step.duration
@@ -110,7 +116,7 @@ fn timetable(case: Case, first_start: Int, last_start: Int, suggests_later: Bool
   warning = "Don't slide this timetable past a start of {time_text(stop)}. "
     + "A later start may need different pauses.\n"
   paused = plan.filter(line => line.0 == "(pause)").sum(line => line.1.to - line.1.from)
-  "Sample timetable, with a tightest margin of {speed_text(rows.map(line => line.1).min())}:\n"
+  "{kind} timetable, with a tightest margin of {speed_text(rows.map(line => line.1).min())}:\n"
     + "step from to wind limit margin\n"
     + rows.map(line => line.0).join("")
     + (if stop < last_start { warning } else { "" })
@@ -132,14 +138,15 @@ pub fn report(case: Case, suggests_later: Bool) -> Text? {
       "\nStart any time from {time_text(first)} to {time_text(lasts[at])}.\n"
     }
 
-    text += timetable(case, first, lasts[at], suggests_later)
+    text += timetable(case, "Sample", first, lasts[at], suggests_later)
   }
 
   text
 }
 
-// It tries every timetable that begins in the shift, for the one that ends first.
-fn overtime(case: Case, shift: Hours) -> Text? {
+// It tries every timetable that begins in the shift, for the one that ends first. Every quote comes
+// with the timetable that its start alone would get with no roster.
+fn overtime(case: Case, shift: Hours, suggests_later: Bool) -> Text? {
   start = try model.workable_halves(case.forecast, case.visit)
     .first_where(half => 2 * shift.from <= half < 2 * shift.to)
   endless = case.forecast.during(Span { from: shift.from, to: 999 })
@@ -147,6 +154,7 @@ fn overtime(case: Case, shift: Hours) -> Text? {
   length = length_text(finish - 2 * shift.to)
   "\nWith {length} of overtime, the crew could start at {time_text(start)} "
     + "and finish at {time_text(finish)}.\n"
+    + timetable(case, "Overtime", start, start, suggests_later)
 }
 
 // The report for a roster, without the reasons that a shift is blocked.
@@ -159,7 +167,7 @@ pub fn roster_report(case: Case, shifts: [Hours], suggests_later: Bool) -> Text 
       workable_count += 1
       text += part
     } else {
-      text += "No workable start times.\n{overtime(case, shift) else ""}"
+      text += "No workable start times.\n{overtime(case, shift, suggests_later) else ""}"
     }
   }
 
