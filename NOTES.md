@@ -13,19 +13,21 @@ None.
 6. If no start works, I'm told which step is blocked, and by what.
 7. A file with a mistake in it is refused, and never guessed at.
 8. A forecast that's cut anywhere inside a line is refused.
-9. I can safely slide a timetable to any start up to the one in its warning, or to the end of its
-   range if it has none. To slide it is to move all its steps and pauses later by the same amount.
+9. I can safely slide a sample timetable to any start up to the one in its warning, or to the end of
+   its range if it has none. To slide it is to move all its steps and pauses later by the same amount.
 10. A warning never stops me early: just past the start that it names, the slid timetable is unsafe.
 11. No start that I'm shown in a range, and no timetable slid as far as I'm told it can go, has my
     crew out before its shift begins or after it ends.
 12. I'm shown every start from which the visit can be safely finished inside the shift.
 13. The overtime that I'm quoted is enough to finish safely, and no less would do.
-14. A suggested start leaves time for every step at full length, and finishes exactly when its sample
-    timetable does. Rules 1, 2 and 11 hold for a crew that starts then and takes no pauses.
+14. A suggested start leaves time for every step at full length, and finishes exactly when its
+    timetable does. Rules 1 and 2 hold for a crew that starts then and takes no pauses, and so does
+    rule 11 unless it's for overtime.
 15. `--suggest-later` only adds lines. The rest of the report, and the exit code, are the same as
     without it.
 16. With `--suggest-later`, every timetable that pauses gets a safe later start, or a true reason
     against it.
+17. Every overtime quote comes with a safe timetable that starts and finishes when the quote says.
 
 With a roster, rules 3, 6 and 10 hold for each shift, with time outside it counted as unsafe.
 
@@ -37,9 +39,9 @@ With a roster, rules 3, 6 and 10 hold for each shift, with time outside it count
   crew may wait for as long as the wind allows.
 - A pause is optional. One that isn't taken needn't be within its limit, and none is taken after the
   last step. A `max_pause` with no `pause_limit` is refused.
-- A sample timetable takes each pause for as short a time as lets the visit finish.
-- The margin is the sample timetable's, as printed. A slid one, or a visit from a suggested start,
-  may have less to spare.
+- A timetable takes each pause for as short a time as lets the visit finish.
+- The margin is the timetable's, as printed. A slid one, or a visit from a suggested start, may have
+  less to spare.
 - A timetable that can't slide to its range's last start is followed by a warning, even if it has no
   pause. That names the last start before it first turns unsafe, even if it's safe again further on,
   and the range's first start if it can't slide at all. A single start gets no warning.
@@ -80,6 +82,8 @@ With a roster, rules 3, 6 and 10 hold for each shift, with time outside it count
   given. A shift inside an overlong gap is covered, and is lost to the gap.
 - Overtime is for the earliest start, at or after `from` and before `to`, that would work with no
   roster. It runs from `to` until the finish, however long, and whatever other shifts there are.
+- An overtime timetable is for its start alone, so it has no slide warning. Its later start is
+  judged with no roster, and may be past the shift's end.
 - A time in a shift's part is written in UTC if the crew's clock would put it outside the years 0 to
   9999.
 - The counts in `Workable shifts: 1 of 1000.` have no commas.

@@ -15,6 +15,7 @@ import ./plan { Plan }
 import ./report { Scope }
 import ./roster { Roster }
 import ./times { Seconds }
+import ./timetable { Slot }
 import ./visit { Visit }
 
 // Finds the times when every step of a turbine visit can be done within its wind limit.
@@ -50,6 +51,14 @@ fn read_file<T: Owned>(
   }
 }
 
+// What --suggest-later adds under a timetable.
+fn suggestion(zone: Zone, forecast: Forecast, visit: Visit, slots: [Slot]) -> Text {
+  proved require timetable.is_timetable(forecast, visit, slots)
+
+  advice = later.advise(forecast, visit, slots) else return ""
+  report.advice_text(zone, visit, advice)
+}
+
 // `forecast` is the one that the plan was made from, with its shift if it has one.
 fn print_plan(
   zone: Zone,
@@ -64,9 +73,7 @@ fn print_plan(
       print(report.heading(openings.size))
       for opening in openings {
         print(report.opening_text(zone, visit, opening))
-        if suggests_later and later.advise(forecast, visit, opening.timetable) is some(advice) {
-          print(report.advice_text(zone, visit, advice))
-        }
+        if suggests_later { print(suggestion(zone, forecast, visit, opening.timetable)) }
       }
     }
     :blocked(blocker) => {
@@ -88,7 +95,12 @@ fn report_shifts(forecast: Forecast, visit: Visit, shifts: Roster, suggests_late
       zone = Zone.fixed(shift.offset)
       print(report.shift_heading(zone, shift))
       print_plan(zone, forecast.during(shift.hours), visit, plans[at].plan, suggests_later, print)
-      if plans[at].overtime is some(overtime) { print(report.overtime_text(zone, overtime)) }
+      if plans[at].overtime is some(overtime) {
+        print(report.overtime_text(zone, visit, overtime))
+
+        // Overtime runs past the shift, so its later start is judged by the whole forecast.
+        if suggests_later { print(suggestion(zone, forecast, visit, overtime.timetable)) }
+      }
     }
   })
 

@@ -972,6 +972,11 @@ test "a shift that's too short for the visit is quoted overtime, and the other i
         It would have to begin 15m earlier, at 2027-01-07T18:00:00Z.
 
     With 15m of overtime, the crew could start at 2027-01-07T16:00:00Z and finish at 2027-01-07T18:45:00Z.
+    Overtime timetable, with a tightest margin of 0.9:
+      step     from                  to                    wind  limit  margin
+      climb    2027-01-07T16:00:00Z  2027-01-07T16:45:00Z   7.1     12     4.9
+      lift     2027-01-07T16:45:00Z  2027-01-07T18:15:00Z   7.1      8     0.9
+      descend  2027-01-07T18:15:00Z  2027-01-07T18:45:00Z   6.6     12     5.4
 
     """
   expect run_with_roster(forecast, visit, shifts) == CommandResult { stdout: expected }
@@ -1007,6 +1012,9 @@ test "shifts that touch are never joined, and overtime ignores the next shift" w
       That window is ended by the end of the shift at 2027-01-07T08:00:00Z.
 
     With 1h of overtime, the crew could start at 2027-01-07T06:00:00Z and finish at 2027-01-07T09:00:00Z.
+    Overtime timetable, with a tightest margin of 1:
+      step  from                  to                    wind  limit  margin
+      lift  2027-01-07T06:00:00Z  2027-01-07T09:00:00Z     7      8       1
 
     == B, from 2027-01-07T08:00:00Z to 2027-01-07T10:00:00Z ==
     No workable start times.
@@ -1052,6 +1060,11 @@ test "overtime may begin in a pause" with scenarios {
       It loses 4h of the shift to high wind.
 
     With 1h of overtime, the crew could start at 2027-01-07T06:00:00Z and finish at 2027-01-07T11:00:00Z.
+    Overtime timetable, with a tightest margin of 1:
+      step     from                  to                    wind  limit  margin
+      climb    2027-01-07T06:00:00Z  2027-01-07T07:00:00Z    11     12       1
+      (pause)  2027-01-07T07:00:00Z  2027-01-07T10:00:00Z    13     15       2
+      lift     2027-01-07T10:00:00Z  2027-01-07T11:00:00Z     7      8       1
 
     """
   expect run_with_roster(forecast, visit, shifts)
@@ -1158,7 +1171,7 @@ test "a later start follows a timetable with a pause, and may lie in another ran
   expect run_suggesting(example_forecast, example_visit) == CommandResult { stdout: expected }
 }
 
-test "a shift's later start is on the crew's clock, and overtime gets none" with scenarios {
+test "a shift's later start is on the crew's clock, and overtime gets one too" with scenarios {
   shifts = """
     shift,from,to
     early,2027-01-07T09:30:00+01:00,2027-01-07T13:00:00+01:00
@@ -1190,6 +1203,13 @@ test "a shift's later start is on the crew's clock, and overtime gets none" with
         It would have to begin 15m earlier, at 2027-01-07T11:15:00Z.
 
     With 15m of overtime, the crew could start at 2027-01-07T09:00:00Z and finish at 2027-01-07T12:00:00Z.
+    Overtime timetable, with a tightest margin of 0.3:
+      step     from                  to                    wind  limit  margin
+      climb    2027-01-07T09:00:00Z  2027-01-07T09:45:00Z   9.6     12     2.4
+      (pause)  2027-01-07T09:45:00Z  2027-01-07T10:00:00Z   9.6     15     5.4
+      lift     2027-01-07T10:00:00Z  2027-01-07T11:30:00Z   7.7      8     0.3
+      descend  2027-01-07T11:30:00Z  2027-01-07T12:00:00Z   7.7     12     4.3
+    To finish at the same time with no pauses, start 15m later, at 2027-01-07T09:15:00Z.
 
     """
   expect run_with_roster(example_forecast, example_visit, shifts, "--suggest-later")

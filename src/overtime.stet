@@ -5,7 +5,7 @@ import ./timetable { Slot, are_starts, is_timetable }
 import ./visit { Step, Visit, can_finish, is_workable }
 
 // The crew starts in its shift, and finishes `length` seconds after the shift ends.
-pub data Overtime { start: Time, finish: Time, length: Int } where length > 0
+pub data Overtime { start: Time, finish: Time, length: Int, timetable: List<Slot> } where length > 0
 
 // Whether `start`, in half seconds, is in the shift and would work with no roster.
 pub spec fn could_start(forecast: Forecast, steps: [Step], hours: Hours, start: Int) -> Bool {
@@ -31,13 +31,23 @@ pub spec fn Overtime.is_right(self, forecast: Forecast, steps: [Step], hours: Ho
     }
 }
 
+// The timetable is safe with no roster, and starts and finishes when the quote says. It has the
+// true peak for each period, and pauses no longer than it has to.
+pub spec fn Overtime.has_right_timetable(self, forecast: Forecast, steps: [Step]) -> Bool {
+  is_timetable(forecast, steps, @timetable)
+    and @timetable[0].work.from == @start
+    and @timetable[@timetable.size - 1].work.to == @finish
+    and (every slot in @timetable { slot.is_measured(forecast) })
+    and every at, slot in @timetable { slot.is_prompt(forecast, steps, at) }
+}
+
 // `starts` is the search's result for the whole forecast, which all the shifts share.
 pub fn find(forecast: Forecast, visit: Visit, starts: [TimeSet], hours: Hours) -> Overtime? {
   proved require forecast.shift is none and are_starts(forecast, visit, starts)
   proved require not is_workable(forecast.during(hours), visit)
   claim terminates
   claim if result is some(overtime) {
-    overtime.is_right(forecast, visit, hours)
+    overtime.is_right(forecast, visit, hours) and overtime.has_right_timetable(forecast, visit)
   } else {
     every start: Half { not could_start(forecast, visit, hours, start) }
   }
@@ -68,7 +78,7 @@ pub fn find(forecast: Forecast, visit: Visit, starts: [TimeSet], hours: Hours) -
     never_overtaken(forecast, visit, slots, longer, 0, other)
   }
 
-  Overtime { start, finish, length: finish - hours.to }
+  Overtime { start, finish, length: finish - hours.to, timetable: slots }
 }
 
 proof fn works_with_no_roster(

@@ -4,15 +4,22 @@ import ./model
 import ./search
 import ./visit { Pause }
 
-fn quote(forecast: Forecast, visit: Visit, shift: Hours) -> Overtime? {
+fn overtime_for(forecast: Forecast, visit: Visit, shift: Hours) -> Overtime? {
   find(forecast, visit, search.starts_by_step(forecast, visit), shift)
+}
+
+data Quote { start: Time, finish: Time, length: Int }
+
+fn quote(forecast: Forecast, visit: Visit, shift: Hours) -> Quote? {
+  found = try overtime_for(forecast, visit, shift)
+  Quote { start: found.start, finish: found.finish, length: found.length }
 }
 
 test "the crew starts no earlier than its shift does, and before that ends" {
   forecast = every_ten([9, 9, 5, 5, 5, 5])
   visit = [step(15, 8)]
-  expect quote(forecast, visit, hours(23, 30)) == Overtime { start: 23, finish: 38, length: 8 }
-  expect quote(forecast, visit, hours(0, 21)) == Overtime { start: 20, finish: 35, length: 14 }
+  expect quote(forecast, visit, hours(23, 30)) == Quote { start: 23, finish: 38, length: 8 }
+  expect quote(forecast, visit, hours(0, 21)) == Quote { start: 20, finish: 35, length: 14 }
   expect quote(forecast, visit, hours(0, 20)) is none
   expect quote(forecast, visit, hours(36, 45)) is none
 }
@@ -20,7 +27,7 @@ test "the crew starts no earlier than its shift does, and before that ends" {
 test "overtime has the shortest pauses, however long those are" {
   visit = [step(5, 9, Pause { limit: 9 }), step(5, 5)]
   expect quote(every_ten([9, 9, 9, 9, 5, 5, 5]), visit, hours(0, 1))
-    == Overtime { start: 0, finish: 45, length: 44 }
+    == Quote { start: 0, finish: 45, length: 44 }
 }
 
 test "the overtime is the least that any start in the shift needs, by the model" (seed: u64) {
@@ -31,7 +38,7 @@ test "the overtime is the least that any start in the shift needs, by the model"
 
     first = model.workable_halves(case.forecast, case.visit)
       .first_where(start => 2 * shift.from <= start < 2 * shift.to)
-    found = quote(case.forecast, case.visit, shift)
+    found = overtime_for(case.forecast, case.visit, shift)
     expect found.map(overtime => 2 * overtime.start) == first
     overtime = found else continue
 
@@ -39,5 +46,7 @@ test "the overtime is the least that any start in the shift needs, by the model"
     ends = model.end_halves(case.forecast.during(hours(shift.from, 999)), case.visit)
     expect ends.min() == 2 * overtime.finish
     expect overtime.finish == shift.to + overtime.length
+    expect overtime.timetable.first()?.work.from == overtime.start
+    expect overtime.timetable.last()?.work.to == overtime.finish
   }
 }

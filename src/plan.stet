@@ -46,6 +46,11 @@ pub fn for_shifts(forecast: Forecast, visit: Visit, shifts: [Shift]) -> List<Shi
     }
   }
 
+  // Every quote comes with its timetable.
+  claim every planned in result {
+    if planned.overtime is some(quoted) { quoted.has_right_timetable(forecast, visit) }
+  }
+
   starts = search.starts_by_step(forecast, visit)
   shifts.map(shift => {
     plan = Plan.of(forecast.during(shift.hours), visit)

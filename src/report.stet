@@ -26,8 +26,8 @@ fn period_row(zone: Zone, activity: Str, period: Period) -> List<Text> {
   ]
 }
 
-fn timetable_text(zone: Zone, steps: [Step], slots: [Slot]) -> Text {
-  proved require slots.size == steps.size
+fn timetable_text(zone: Zone, title: Str, steps: [Step], slots: [Slot]) -> Text {
+  proved require slots.size == steps.size > 0
 
   var rows: List<List<Text>> = [["  step", "from", "to", "wind", "limit", "margin"]]
   for at, slot in slots {
@@ -35,7 +35,8 @@ fn timetable_text(zone: Zone, steps: [Step], slots: [Slot]) -> Text {
     if slot.pause is some(pause) { rows.push(period_row(zone, "(pause)", pause)) }
   }
 
-  unicode.format_table(rows, [:left, :left, :left, :right, :right, :right])
+  "{title}, with a tightest margin of {speed_text(timetable.tightest_margin(slots))}:\n"
+    + unicode.format_table(rows, [:left, :left, :left, :right, :right, :right])
 }
 
 pub fn heading(range_count: Size) -> Text {
@@ -54,9 +55,8 @@ pub fn opening_text(zone: Zone, steps: [Step], opening: Opening) -> Text {
   first = zone.time_text(opening.starts.from)
   last = zone.time_text(opening.starts.to)
   starts = if first == last { "at exactly {first}" } else { "any time from {first} to {last}" }
-  margin = speed_text(opening.tightest_margin())
-  "\nStart {starts}.\nSample timetable, with a tightest margin of {margin}:\n"
-    + timetable_text(zone, steps, opening.timetable)
+  "\nStart {starts}.\n"
+    + timetable_text(zone, "Sample timetable", steps, opening.timetable)
     + slide_warning(zone, opening)
 }
 
@@ -183,7 +183,10 @@ pub fn shift_heading(zone: Zone, shift: Shift) -> Text {
   "\n== {printf.replace_control_chars(shift.name)}, {span_text(zone, shift.hours)} ==\n"
 }
 
-pub fn overtime_text(zone: Zone, overtime: Overtime) -> Text {
+pub fn overtime_text(zone: Zone, steps: [Step], overtime: Overtime) -> Text {
+  proved require overtime.timetable.size == steps.size > 0
+
   "\nWith {duration_text(overtime.length)} of overtime, the crew could start at "
     + "{zone.time_text(overtime.start)} and finish at {zone.time_text(overtime.finish)}.\n"
+    + timetable_text(zone, "Overtime timetable", steps, overtime.timetable)
 }

@@ -71,7 +71,7 @@ spec fn Period.is_measured(self, forecast: Forecast) -> Bool {
   forecast.is_peak(2 * @from, 2 * @to, @peak) and @peak <= @limit
 }
 
-spec fn Slot.is_measured(self, forecast: Forecast) -> Bool {
+pub spec fn Slot.is_measured(self, forecast: Forecast) -> Bool {
   @work.is_measured(forecast) and if @pause is some(pause) { pause.is_measured(forecast) }
 }
 
@@ -291,19 +291,19 @@ fn Slot.margin(self) -> Speed {
   if @pause is some(pause) { min(@work.margin(), pause.margin()) } else { @work.margin() }
 }
 
-pub fn Opening.tightest_margin(self) -> Speed {
-  require not @timetable.is_empty()
-  claim every slot in @timetable {
+pub fn tightest_margin(slots: [Slot]) -> Speed {
+  require not slots.is_empty()
+  claim every slot in slots {
     slot.work.peak + result <= slot.work.limit
       and if slot.pause is some(pause) { pause.peak + result <= pause.limit }
   }
 
-  claim any slot in @timetable {
+  claim any slot in slots {
     slot.work.peak + result == slot.work.limit
       or (slot.pause is some(pause) and pause.peak + result == pause.limit)
   }
 
-  @timetable.map(slot => slot.margin()).min() else panic("a timetable has a slot")
+  slots.map(slot => slot.margin()).min() else panic("a timetable has a slot")
 }
 
 // The three harms, put without the terms that the search is proved against. The first is that the

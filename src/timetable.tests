@@ -10,14 +10,14 @@ test "each range has a timetable for its first start" {
     Slot { work: Period { from: 30, to: 34, limit: 8, peak: 3 }, pause: none },
     Slot { work: Period { from: 34, to: 37, limit: 7, peak: 3 }, pause: none },
   ]
-  expect early.tightest_margin() == 1 and late.tightest_margin() == 4
+  expect tightest_margin(early.timetable) == 1 and tightest_margin(late.timetable) == 4
 }
 
 test "a pause is as short as it can be, and may have the tightest margin" {
   visit = [step(5, 9, Pause { limit: 9.5 }), step(10, 7)]
   [opening] = find_openings(every_ten([7.5, 7.5, 9, 5, 5, 5]), visit) else panic("expected a range")
   expect opening.timetable[0].pause == Period { from: 5, to: 30, limit: 9.5, peak: 9 }
-  expect opening.tightest_margin() == 0.5
+  expect tightest_margin(opening.timetable) == 0.5
 }
 
 test "the crew waits past a calm spell that leads nowhere" {
@@ -73,7 +73,7 @@ fn least_to_spare(case: model.Case, timetable: [Slot]) -> Speed? {
 test "the margin is the least that any half second has to spare" (seed: u64) {
   for case in model.cases_with_shifts(seed) {
     for opening in find_openings(case.forecast, case.visit) {
-      expect least_to_spare(case, opening.timetable) == opening.tightest_margin()
+      expect least_to_spare(case, opening.timetable) == tightest_margin(opening.timetable)
     }
   }
 }

@@ -65,6 +65,12 @@ awk -F, 'NR > 1 && (NR - 2) % 480 == 0 { ends[count++] = $1 }
 timeout 30 "$PROGRAM" forecast.csv visit.csv --shifts shifts.csv > out
 [ "$(head -n 1 out)" = 'Workable shifts: 1 of 1000.' ]
 [ "$(grep -c 'of overtime, .* finish at 2027-12-31T23:59:00Z' out)" = 999 ]
+[ "$(grep -c '^Overtime timetable, with a tightest margin of 1:' out)" = 999 ]
+
+# Each of those timetables has its later start judged by the whole forecast.
+timeout 30 "$PROGRAM" forecast.csv visit.csv --shifts shifts.csv --suggest-later > suggested
+[ "$(grep -c "^Don't start " suggested)" = "$(grep -c ' timetable, with ' out)" ]
+grep -v "^Don't start " suggested | cmp out -
 
 # With a lift that can follow at once, every third minute of every shift is a start.
 printf 'step,duration,wind_limit\nclimb,30s,12\nlift,30s,12\n' > short.csv
