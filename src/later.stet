@@ -62,7 +62,15 @@ pub fn advise(forecast: Forecast, visit: Visit, slots: [Slot]) -> Advice? {
   proof times_add_up(forecast, visit, slots, slots.size)
   proof wind_is_known(forecast, visit, slots, slots.size)
 
-  delay = slots.sum(slot => slot.end() - slot.work.to)
+  var delay = 0
+  for at, slot in slots {
+    invariant delay == pause_time(slots[..at])
+
+    // The pauses so far lie inside the timetable, so their total can't overflow.
+    proof times_add_up(forecast, visit, slots, at + 1)
+    delay += slot.end() - slot.work.to
+  }
+
   if delay == 0 { return none }
   Advice { delay, verdict: judge(forecast, visit, slots[0].work.from + delay) }
 }
