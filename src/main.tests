@@ -1541,3 +1541,52 @@ test "an overtime timetable's later start is judged with no roster" with scenari
   expect run_with_roster(forecast, visit, shifts, "--suggest-later")
     == CommandResult { exit_code: 1, stdout: expected }
 }
+
+test "a shift whose ends have different offsets is warned of, workable or not" with scenarios {
+  forecast = """
+    time,wind
+    2027-03-28T01:00:00+01:00,20
+    2027-03-28T03:00:00+02:00,20
+    2027-03-28T04:00:00+02:00,5
+    2027-03-28T05:00:00+02:00,5
+
+    """
+  visit = """
+    step,duration,wind_limit,pause_limit,max_pause
+    lift,1h,8,,
+    """
+  shifts = """
+    shift,from,to
+    night,2027-03-27T22:00:00+01:00,2027-03-28T06:00:00+02:00
+    boat,2027-03-28T02:00:00Z,2027-03-28T03:00:00+00:00
+    autumn,2027-10-30T22:00:00+01:00,2027-10-31T06:00:00+00:00
+    """
+  expected = """
+    Workable shifts: 2 of 3.
+
+    == night, from 2027-03-27T22:00:00+01:00 to 2027-03-28T05:00:00+01:00 ==
+    The clocks may change in this shift, which ends at 2027-03-28T06:00:00+02:00. Its other times are on the clock that it begins with.
+    1 range of workable start times.
+
+    Start at exactly 2027-03-28T03:00:00+01:00.
+    Sample timetable, with a tightest margin of 3:
+      step  from                       to                         wind  limit  margin
+      lift  2027-03-28T03:00:00+01:00  2027-03-28T04:00:00+01:00     5      8       3
+
+    == boat, from 2027-03-28T02:00:00Z to 2027-03-28T03:00:00Z ==
+    1 range of workable start times.
+
+    Start at exactly 2027-03-28T02:00:00Z.
+    Sample timetable, with a tightest margin of 3:
+      step  from                  to                    wind  limit  margin
+      lift  2027-03-28T02:00:00Z  2027-03-28T03:00:00Z     5      8       3
+
+    == autumn, from 2027-10-30T22:00:00+01:00 to 2027-10-31T07:00:00+01:00 ==
+    The clocks may change in this shift, which ends at 2027-10-31T06:00:00Z. Its other times are on the clock that it begins with.
+    No workable start times.
+
+    The forecast covers none of this shift.
+
+    """
+  expect run_with_roster(forecast, visit, shifts) == CommandResult { stdout: expected }
+}
