@@ -1083,7 +1083,7 @@ test "a roster's report matches the slow model's" (seed: u64) with scenarios {
   var rng = random.new(~seed)
   with_tool(() => {
     for case in model.cases(seed) {
-      shifts = List.filled_by(1 + rng.below(3), _ => model.draw_hours(edit rng))
+      shifts = List.filled_by(1 + rng.below(3), _ => model_text.draw_shift(edit rng))
       write_file("forecast", model_text.forecast_file(case))
       write_file("visit", model_text.visit_file(case))
       write_file("shifts", model_text.roster_file(shifts))

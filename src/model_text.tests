@@ -1,14 +1,39 @@
 // The slow model's cases as files, and the report that they should get. It shares no code with the
 // program's reading or printing.
+import random
 import ./forecast { Forecast, Speed }
 import ./model { Activity, Case }
 import ./times { Hours, Span }
 
-fn time_text(half: Int) -> Text {
-  expect half % 2 == 0
-  second = 60 + half / 2  // A shift may begin before time 0.
-  "2027-01-07T06:{(second / 60).zero_pad(2)}:{(second % 60).zero_pad(2)}-03:30"
+// Each clock's offset, and the minute of the day that it shows at time 0.
+table WallClock | offset: Str | minute: Int {
+  home          | "-03:30"    | 361
+  summer        | "-02:30"    | 421
+  winter        | "-04:30"    | 301
+  half_hour     | "-03:00"    | 391
+  mirrored      | "+03:30"    | 781
+  utc           | "Z"         | 571
 }
+
+fn time_text(half: Int, clock: WallClock = :home) -> Text {
+  expect half % 2 == 0
+  second = 60 * clock.minute + half / 2
+  parts = [second / 3600, second / 60 % 60, second % 60].map(part => part.zero_pad(2))
+  "2027-01-07T{parts.join(":")}{clock.offset}"
+}
+
+// Every shift begins on the home clock, and may end on another.
+pub type Shift { hours: Hours, end_clock: WallClock }
+
+pub fn draw_shift(edit rng: random.Rng) -> Shift {
+  other = WallClock.all[rng.below(WallClock.all.size)]
+  Shift {
+    hours: model.draw_hours(edit rng),
+    end_clock: if rng.below(2) == 0 { :home } else { other },
+  }
+}
+
+fn Shift.end_text(self) -> Text { time_text(2 * @hours.to, @end_clock) }
 
 fn length_text(halves: Int) -> Text {
   expect halves % 2 == 0
@@ -39,9 +64,9 @@ pub fn visit_file(case: Case) -> Text {
   text
 }
 
-pub fn roster_file(shifts: [Hours]) -> Text {
+pub fn roster_file(shifts: [Shift]) -> Text {
   "shift,from,to\n"
-    + shifts.map(shift => "crew,{time_text(2 * shift.from)},{time_text(2 * shift.to)}\n").join("")
+    + shifts.map(shift => "crew,{time_text(2 * shift.hours.from)},{shift.end_text()}\n").join("")
 }
 
 fn highest_wind(forecast: Forecast, from: Int, to: Int) -> Speed {
@@ -158,16 +183,22 @@ fn overtime(case: Case, shift: Hours, suggests_later: Bool) -> Text? {
 }
 
 // The report for a roster, without the reasons that a shift is blocked.
-pub fn roster_report(case: Case, shifts: [Hours], suggests_later: Bool) -> Text {
+pub fn roster_report(case: Case, shifts: [Shift], suggests_later: Bool) -> Text {
   var text = "", workable_count = 0
   for shift in shifts {
-    text += "\n== crew, from {time_text(2 * shift.from)} to {time_text(2 * shift.to)} ==\n"
-    if report(Case { ..case, forecast: case.forecast.during(shift) }, suggests_later)
+    hours = shift.hours
+    text += "\n== crew, from {time_text(2 * hours.from)} to {time_text(2 * hours.to)} ==\n"
+    if shift.end_clock != :home {
+      text += "The clocks may change in this shift, which ends at {shift.end_text()}. "
+      text += "Its other times are on the clock that it begins with.\n"
+    }
+
+    if report(Case { ..case, forecast: case.forecast.during(hours) }, suggests_later)
         is some(part) {
       workable_count += 1
       text += part
     } else {
-      text += "No workable start times.\n{overtime(case, shift, suggests_later) else ""}"
+      text += "No workable start times.\n{overtime(case, hours, suggests_later) else ""}"
     }
   }
 
