@@ -84,6 +84,8 @@ With a roster, rules 3, 6 and 10 hold for each shift, with time outside it count
   roster. It runs from `to` until the finish, however long, and whatever other shifts there are.
 - An overtime timetable is for its start alone, so it has no slide warning. Its later start is
   judged with no roster, and may be past the shift's end.
+- `Z`, `+00:00` and `-00:00` are the same offset, so a shift that mixes them gets no warning about
+  the clocks. The forecast's offsets never cause one.
 - A time in a shift's part is written in UTC if the crew's clock would put it outside the years 0 to
   9999.
 - The counts in `Workable shifts: 1 of 1000.` have no commas.

@@ -105,6 +105,11 @@ how long. With no `pause_limit`, the next step begins at once.
 Shifts may come in any order, touch, overlap or share a name. They're reported in the roster's
 order, each with all its times in the offset of its `from`.
 
+If a shift's `from` and `to` have different offsets, a line under its heading warns that the clocks
+may change, and gives `to` in its own offset. The other times stay on the clock that the shift
+begins with, so they may differ from the crew's watches. **A change that the roster's offsets don't
+show isn't noticed,** such as one in a roster that's all in UTC, or one during overtime.
+
 ## What counts as safe
 Working or pausing may touch the stretch between two samples, however briefly, only if both readings
 are there and at or under the limit, and the samples are at most an hour apart. For a sparser

@@ -206,7 +206,8 @@ pub fn read_roster(contents: [u8]) -> Roster {
     to = time_in(rows, "to")
     if to.time <= from.time { fail rows.mistake("the shift's to isn't after its from") }
 
-    shifts.push(Shift { name, hours: Span { from: from.time, to: to.time }, offset: from.offset })
+    hours = Span { from: from.time, to: to.time }
+    shifts.push(Shift { name, hours, from_offset: from.offset, to_offset: to.offset })
   }
 
   Roster.of(shifts) else fail Mistake { line: header_line, message: "no shifts follow the header" }

@@ -246,16 +246,16 @@ const roster_file: Str = """
 
 test "shifts may come in any order, touch, overlap or share a name" {
   expect read_roster(roster_file + each("", "\n", "\r\n")) == [
-    Shift { name: "late", hours: hours(7200, 14400), offset: 60 },
-    Shift { name: "early", hours: hours(0, 7200), offset: 0 },
-    Shift { name: "late", hours: hours(3600, 10800), offset: -60 },
+    Shift { name: "late", hours: hours(7200, 14400), from_offset: 60, to_offset: 0 },
+    Shift { name: "early", hours: hours(0, 7200), from_offset: 0, to_offset: 0 },
+    Shift { name: "late", hours: hours(3600, 10800), from_offset: -60, to_offset: 0 },
   ]
 }
 
 test "a roster's columns may be in any order and any case" {
   expect read_roster(
     "\u{feff}To, FROM ,Shift\r\n1970-01-01T00:00:01Z, 1970-01-01T00:00:00Z,\"a, b\""
-  ) == [Shift { name: "a, b", hours: hours(0, 1), offset: 0 }]
+  ) == [Shift { name: "a, b", hours: hours(0, 1), from_offset: 0, to_offset: 0 }]
 }
 
 test "a mistake in a roster is refused with its line" {

@@ -92,7 +92,7 @@ fn report_shifts(forecast: Forecast, visit: Visit, shifts: Roster, suggests_late
   io.with_stdout(print => {
     print(report.roster_heading(workable_count, shifts.size))
     for at, shift in shifts {
-      zone = Zone.fixed(shift.offset)
+      zone = Zone.fixed(shift.from_offset)
       print(report.shift_heading(zone, shift))
       print_plan(zone, forecast.during(shift.hours), visit, plans[at].plan, suggests_later, print)
       if plans[at].overtime is some(overtime) {

@@ -1590,3 +1590,10 @@ test "a shift whose ends have different offsets is warned of, workable or not" w
     """
   expect run_with_roster(forecast, visit, shifts) == CommandResult { stdout: expected }
 }
+
+test "the ways to write UTC are all the same clock" with scenarios {
+  utc: [Str] = ["Z", "+00:00", "-00:00"]
+  shifts = "shift,from,to\nday,2027-01-07T05:00:00{each(utc)},2027-01-07T09:00:00{each(utc)}\n"
+  output = run_with_roster(forecast_file, visit_file, shifts).stdout
+  expect output.contains("to 2027-01-07T09:00:00Z ==\n1 range of workable start times.\n")
+}

@@ -179,8 +179,16 @@ pub fn roster_heading(workable_count: Size, shift_count: Size) -> Text {
   "Workable shifts: {workable_count} of {shift_count}.\n"
 }
 
+fn clock_warning(shift: Shift) -> Text {
+  if shift.to_offset == shift.from_offset { return "" }
+  end = Zone.fixed(shift.to_offset).time_text(shift.hours.to)
+  "The clocks may change in this shift, which ends at {end}. "
+    + "Its other times are on the clock that it begins with.\n"
+}
+
 pub fn shift_heading(zone: Zone, shift: Shift) -> Text {
   "\n== {printf.replace_control_chars(shift.name)}, {span_text(zone, shift.hours)} ==\n"
+    + clock_warning(shift)
 }
 
 pub fn overtime_text(zone: Zone, steps: [Step], overtime: Overtime) -> Text {
