@@ -1597,3 +1597,36 @@ test "the ways to write UTC are all the same clock" with scenarios {
   output = run_with_roster(forecast_file, visit_file, shifts).stdout
   expect output.contains("to 2027-01-07T09:00:00Z ==\n1 range of workable start times.\n")
 }
+
+fn runs_on(file: Str, line: Int) -> CommandResult {
+  refusal("{file}: line {line}: a quote runs on past the end of its line")
+}
+
+test "ditto marks don't hide a row that's mistyped, or that follows a lone CR" with scenarios {
+  rows = each(
+    "2027-01-07T06:00:00Z,1,\"\n2027-01-07T06:30:00,30,\"\n",
+    "2027-01-07T06:00:00Z,1,\"\r2027-01-07T06:30:00Z,30,\"\n",
+  )
+  with_tool(() => {
+    write_file("forecast", "time,wind,note\n{rows}2027-01-07T07:00:00Z,1,\n")
+    write_file("visit", "step,duration,wind_limit,pause_limit,max_pause\nlift,30m,8,,\n")
+    expect run_command("forecast visit") == runs_on("forecast", 2)
+  })
+}
+
+test "stray quotes don't hide a step" with scenarios {
+  forecast = """
+    time,wind
+    2027-01-07T06:00:00Z,10
+    2027-01-07T07:00:00Z,10
+    2027-01-07T08:00:00Z,10
+
+    """
+  visit = "step,duration,wind_limit,pause_limit,max_pause\n"
+    + "climb,30m,12,,\n\",30m,8,,\rlower\",30m,12,,\n"
+  with_tool(() => {
+    write_file("forecast", forecast)
+    write_file("visit", visit)
+    expect run_command("forecast visit") == runs_on("visit", 3)
+  })
+}
