@@ -34,6 +34,8 @@ const cell_ends = ascii_set(",\n")
 // name that's repeated, even that of a column that's ignored.
 type Sheet { reader: csv.Reader, columns: List<Text>, cells: List<Text>, mark: RowMark }
   claim @cells.size == @columns.size
+  // No cell goes on to another line, so none can hold another row.
+  claim every text in @cells { not text.has('\n') and not text.has('\r') }
 
 // Two stray quotes, such as ditto marks, make one cell of all that's between them. That's valid
 // CSV, but the rows in it would be lost.

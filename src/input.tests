@@ -1,3 +1,4 @@
+import random
 import ./helpers { hours }
 
 const forecast_file: Str = """
@@ -300,4 +301,57 @@ test "wherever stray quotes are, a roster is refused, and never loses a shift" {
   for file in with_stray_quotes(lines.map(line => line[..]), each("\n", "\r\n", "\n\n")) {
     expect read_roster(file) fails _
   }
+}
+
+// Writes a file with a few slips, each a stray quote, a mistyped cell or a line that ends in a CR.
+// Many are in one column, since two quotes there leave the count of cells as it was.
+fn with_slips(edit rng: random.Rng, lines: [Str]) -> Text {
+  var rows: List<List<Text>> = lines.map(line => line.split(',').map(text => "{text}"))
+  var ends: List<Str> = List.filled(lines.size, if rng.below(2) == 0 { "\n" } else { "\r\n" })
+  ditto_column = rng.below(rows[0].size)
+  for _ in 0..2 + rng.below(4) {
+    line = rng.below(rows.size)
+    column = if rng.below(2) == 0 { ditto_column } else { rng.below(rows[line].size) }
+    text = rows[line][column]
+    match rng.below(5) {
+      0 => rows[line][column] = "\""
+      1 => rows[line][column] = "\"{text}"
+      2 => rows[line][column] = "{text}\""
+      3 => rows[line][column] = "{text}?"
+      else => ends[line] = "\r"
+    }
+  }
+
+  List.filled_by(rows.size, at => rows[at].join(",") + ends[at]).join("")
+}
+
+// `lines` is a header and its rows, and `count_rows` reads a file.
+fn expect_no_lost_row(
+  seed: u64,
+  lines: [Str],
+  count_rows: fn(Str) -> Int fails Mistake | NotUtf8 | csv.ParseError,
+) {
+  expect count_rows(lines.join("\n") + "\n") == lines.size - 1
+
+  var rng = random.new(seed)
+  for _ in 0..300 {
+    count = count_rows(with_slips(edit rng, lines)) catch _ { continue }
+    expect count == lines.size - 1
+  }
+}
+
+test "a forecast with slips in it is refused, or has a sample for every line" (seed: u64) {
+  lines: [Str] = ["time,wind,note", "1970-01-01T00:00:00Z,5,a", "1970-01-01T00:10:00Z,25,b"]
+  expect_no_lost_row(seed, lines, file => read_forecast(file, 3600).0.samples.size)
+}
+
+test "a visit with slips in it is refused, or has a step for every line" (seed: u64) {
+  lines: [Str] = ["step,duration,wind_limit", "climb,45m,12", "lift,1h,8"]
+  expect_no_lost_row(seed, lines, file => read_visit(file).size)
+}
+
+test "a roster with slips in it is refused, or has a shift for every line" (seed: u64) {
+  times = "1970-01-01T00:00:00Z,1970-01-01T02:00:00Z"
+  lines: List<Text> = ["shift,from,to", "a,{times}", "b,{times}"]
+  expect_no_lost_row(seed, lines.map(line => line[..]), file => read_roster(file).size)
 }
