@@ -28,6 +28,7 @@ None.
 16. With `--suggest-later`, every timetable that pauses gets a safe later start, or a true reason
     against it.
 17. Every overtime quote comes with a safe timetable that starts and finishes when the quote says.
+18. No row of a file is ever lost inside another row's cell.
 
 With a roster, rules 3, 6 and 10 hold for each shift, with time outside it counted as unsafe.
 
@@ -62,9 +63,9 @@ With a roster, rules 3, 6 and 10 hold for each shift, with time outside it count
 - Column names ignore case, and spaces around a cell are dropped, but are refused outside its quotes.
 - An unknown column in a visit is refused, since it may be a misspelled `max_pause`. In any file,
   a column that's read can't be named twice.
-- A quoted cell may have several lines. But it's refused if a part of it, between commas or line
-  breaks, is a time in a forecast or a roster, or a duration in a visit, since stray quotes may have
-  swallowed a row.
+- A quoted cell with an LF or a CR in it is refused with the line where its row begins, before any
+  mistake in that row's values or names. A row with an unclosed or misplaced quote, or a wrong count
+  of cells, is refused for that instead.
 - With no roster, the report writes each time with the offset of the last sample that isn't after
   it.
 - The clock is never read, so starts in the past are listed if the forecast covers them.

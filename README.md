@@ -73,6 +73,10 @@ a mistake in the options or the files, and 3 if the report couldn't be written.
 All are CSV in UTF-8, with a header. Speeds can be in any unit, so long as the forecast and the
 visit use the same one.
 
+A quoted cell can't have a line break (LF or CR) in it, even in a header or an ignored column, since
+two stray quotes, such as ditto marks, would hide the rows between them. So a real note of several
+lines is refused too.
+
 A forecast has to end with a line break (LF or CRLF), or it's refused, since it may have been cut
 short. A visit or a roster is read with or without one. So a cut in those may not be noticed, and
 nor is one just after a forecast's line break, which only shortens the forecast.
@@ -190,9 +194,9 @@ to blame and for overtime are also proved to end.
 
 ## What's only tested
 - Reading the options and the files, including that a mistake is refused, that no row is lost, and
-  that a reading is rounded up to three decimal places. A row between two stray quotes can still be
-  lost, if its own time or duration is mistyped too. The message for a cut forecast is tested by
-  cutting one at every byte inside its lines.
+  that a reading is rounded up to three decimal places. The rows are counted in generated files with
+  stray quotes and other slips. The message for a cut forecast is tested by cutting one at every
+  byte inside its lines.
 - The report's words, times and numbers, including that a slide which stops short gets its warning,
   and the exit codes. Reports of workable starts are compared word for word with a slow model's, on
   generated files, as are a roster's count, headings and overtime. The reasons for a blocked visit,

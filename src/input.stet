@@ -18,42 +18,29 @@ table Kind | description: Str {
   duration | "a positive length of time in whole seconds, such as 45m or 1h30m"
 }
 
-// What every row of a file has: a sample or a shift has a time, and a step has a duration.
-type RowMark = time | duration
-
-fn RowMark.matches(self, text: Str) -> Bool {
-  match self {
-    :time => notation.read_time(text) is not none
-    :duration => notation.read_duration(text) is not none
-  }
-}
-
-const cell_ends = ascii_set(",\n")
-
 // A file with a header, read a row at a time. `csv.named_reader` won't do, since it refuses any
 // name that's repeated, even that of a column that's ignored.
-type Sheet { reader: csv.Reader, columns: List<Text>, cells: List<Text>, mark: RowMark }
+type Sheet { reader: csv.Reader, columns: List<Text>, cells: List<Text> }
   claim @cells.size == @columns.size
   // No cell goes on to another line, so none can hold another row.
   claim every text in @cells { not text.has('\n') and not text.has('\r') }
 
 // Two stray quotes, such as ditto marks, make one cell of all that's between them. That's valid
 // CSV, but the rows in it would be lost.
-fn Sheet.refuse_hidden_rows(self) {
-  for text in @cells {
-    if text.has('\n') and text.split_in(cell_ends).any(part => @mark.matches(part.trim())) {
-      fail @mistake("a quote runs on into what looks like another row")
-    }
+fn refuse_line_breaks(cells: [Text], line: Int) {
+  if cells.any(text => text.has('\n') or text.has('\r')) {
+    fail Mistake { line, message: "a quote runs on past the end of its line" }
   }
 }
 
-fn Sheet.open(contents: [u8], required: [Str], optional: [Str], mark: RowMark) -> Sheet {
+fn Sheet.open(contents: [u8], required: [Str], optional: [Str]) -> Sheet {
   text = contents.utf8() else fail NotUtf8 {}
   var reader = csv.reader(text, ',')
   cells: List<Text> = if reader.next() { reader.row } else { [] }
+  refuse_line_breaks(cells, reader.line)
+
   columns: List<Text> = cells.map(name => name.trim().lower_ascii())
-  sheet = Sheet { reader, columns, cells, mark }
-  sheet.refuse_hidden_rows()
+  sheet = Sheet { reader, columns, cells }
 
   if (required + optional).any(name => sheet.columns.count(column => column == name) > 1) {
     fail csv.ParseError { line: sheet.reader.line, kind: :duplicate_column }
@@ -73,8 +60,8 @@ fn Sheet.next(edit self) -> Bool {
     fail csv.ParseError { line: @reader.line, kind: :wrong_cell_count }
   }
 
+  refuse_line_breaks(@reader.row, @reader.line)
   @cells = @reader.row
-  @refuse_hidden_rows()
   true
 }
 
@@ -136,7 +123,7 @@ pub fn read_forecast(contents: [u8], max_gap: Seconds) -> (Forecast, Zone) {
   claim if succeeds { result.0.shift is none }
 
   refuse_if_cut_short(contents)
-  var rows = Sheet.open(contents, ["time", "wind"], [], :time)
+  var rows = Sheet.open(contents, ["time", "wind"], [])
   var forecast = Forecast.new(max_gap), zone = Zone.new()
   while rows.next() {
     local = time_in(rows, "time")
@@ -170,7 +157,7 @@ const visit_columns: [Str] = ["step", "duration", "wind_limit", "pause_limit", "
 
 // A visit is typed by hand, so it needn't end with a line break.
 pub fn read_visit(contents: [u8]) -> Visit {
-  var rows = Sheet.open(contents, visit_columns[..3], visit_columns[3..], :duration)
+  var rows = Sheet.open(contents, visit_columns[..3], visit_columns[3..])
   var steps = List<Step>()
   header_line = rows.reader.line
 
@@ -195,7 +182,7 @@ pub fn read_visit(contents: [u8]) -> Visit {
 const roster_columns: [Str] = ["shift", "from", "to"]
 
 pub fn read_roster(contents: [u8]) -> Roster {
-  var rows = Sheet.open(contents, roster_columns, [], :time)
+  var rows = Sheet.open(contents, roster_columns, [])
   var shifts = List<Shift>()
   header_line = rows.reader.line
   rows.refuse_other_columns(roster_columns)

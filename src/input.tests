@@ -153,10 +153,14 @@ test "wherever stray quotes are, a visit is refused, and never loses a step" {
   }
 }
 
-test "a note may have commas, quotes and several lines" {
-  note = "\"Gusty, cold, and wet.\nIce of 2\"\", or\nmore.\""
+test "a note may have commas and quotes, but not several lines" {
+  note = "\"Gusty, cold, and wet. Ice of 2\"\", or more.\""
   expect read_forecast(with_cell(forecast_file, 3, 0, note), 3600).0.samples
     == read_forecast(forecast_file, 3600).0.samples
+  expect read_forecast(
+    with_cell(forecast_file, 3, 0, note.replace(". ", ".\n")),
+    3600,
+  ) fails Mistake { line: 3, .. }
 }
 
 test "a visit has no missing readings, so NA is a mistake there" {

@@ -507,7 +507,7 @@ test "a miss on just one side is reported by itself" with scenarios {
 
 test "a step's name can't add a line to the report, or control the terminal" with scenarios {
   with_tool(() => {
-    write_file("visit", "step,duration,wind_limit\n\"a\nb\u{1b}c\",{each("1h", "9h")},20\n")
+    write_file("visit", "step,duration,wind_limit\n\"a\u{b}b\u{1b}c\",{each("1h", "9h")},20\n")
     expect run_command("forecast visit").stdout.contains("a\u{fffd}b\u{fffd}c")
   })
 }
@@ -561,8 +561,7 @@ test "ditto marks in a forecast's notes don't hide a storm" with scenarios {
   with_tool(() => {
     write_file("forecast", forecast)
     write_file("visit", "step,duration,wind_limit\nlift,1h,8\n")
-    expect run_command("forecast visit")
-      == refusal("forecast: line 3: a quote runs on into what looks like another row")
+    expect run_command("forecast visit") == runs_on("forecast", 3)
   })
 }
 
@@ -622,7 +621,10 @@ test "a forecast that's cut at any byte inside a line is refused as cut short" w
       whole_lines += line
     }
 
+    // Once it's whole, its only mistake is the note's line break.
     write_file("forecast", whole_lines)
+    expect run_command("forecast visit") == runs_on("forecast", 4)
+    write_file("forecast", whole_lines.replace("Gusty,{line_end}", "Gusty, "))
     expect run_command("forecast visit").stderr == ""
   })
 }
@@ -901,7 +903,7 @@ test "a shift inside an overlong gap is lost to it" with scenarios {
 }
 
 test "a shift's name can't add a line to the report, or control the terminal" with scenarios {
-  shifts = day_shift.replace("day", "\"a\nb\u{1b}c\"")
+  shifts = day_shift.replace("day", "\"a\u{b}b\u{1b}c\"")
   expect run_with_roster(forecast_file, visit_file, shifts).stdout
     .contains("== a\u{fffd}b\u{fffd}c, from ")
 }
@@ -1628,5 +1630,39 @@ test "stray quotes don't hide a step" with scenarios {
     write_file("forecast", forecast)
     write_file("visit", visit)
     expect run_command("forecast visit") == runs_on("visit", 3)
+  })
+}
+
+test "a line break in quotes is refused in every cell of every file" with scenarios {
+  (file, contents) = each(
+    ("forecast", "time,wind,note\n2027-01-07T06:00:00Z,1,calm\n2027-01-07T07:00:00Z,,\n"),
+    ("visit", visit_file),
+    ("shifts", day_shift),
+  )
+  line_break = each("\n", "\r", "\r\n")
+  with_tool(() => {
+    write_file("shifts", day_shift)
+    lines: List<Text> = contents.lines().map(line => "{line}\n")
+    for at, line in contents.lines() {
+      cells: List<Text> = line.split(',').map(text => "{text}")
+      for column, text in cells {
+        row = (cells[..column] + ["\"{text}{line_break}\""] + cells[column + 1..]).join(",")
+        write_file(file, (lines[..at] + ["{row}\n"] + lines[at + 1..]).join(""))
+        expect run_command("forecast visit --shifts shifts") == runs_on(file, at + 1)
+      }
+    }
+  })
+}
+
+test "a row with a line break in quotes is still refused for its form first" with scenarios {
+  (rest, problem) = each(
+    ("\"a\nb\",c", csv.ErrorKind.wrong_cell_count),
+    ("\"a\nb\",\"c", csv.ErrorKind.unclosed_quote),
+    ("\"a\rb\"c", csv.ErrorKind.text_after_quote),
+  )
+  with_tool(() => {
+    write_file("forecast", "time,wind,note\n2027-01-07T06:00:00Z,1,{rest}\n")
+    result = run_command("forecast visit")
+    expect result.exit_code == 2 and result.stderr.ends_with(": {problem.message()}\n")
   })
 }
