@@ -1666,3 +1666,20 @@ test "a row with a line break in quotes is still refused for its form first" wit
     expect result.exit_code == 2 and result.stderr.ends_with(": {problem.message()}\n")
   })
 }
+
+test "an option that's given twice is refused, even with the same value" with scenarios {
+  (options, name) = each(
+    ("--shifts a.csv --shifts b.csv", "--shifts"),
+    ("--shifts a.csv --max-gap 2h --shifts=a.csv", "--shifts"),
+    ("--max-gap 30m --max-gap 2h", "--max-gap"),
+    ("--max-gap=1h --shifts a.csv --max-gap 1h", "--max-gap"),
+  )
+  forecast = "time,wind\n2027-01-07T06:00:00Z,5\n2027-01-07T07:00:00Z,5\n2027-01-07T08:00:00Z,20\n"
+  with_tool(() => {
+    write_file("forecast", forecast)
+    write_file("visit", "step,duration,wind_limit,pause_limit,max_pause\nlift,1h,8,,\n")
+    write_file("a.csv", "shift,from,to\nearly,2027-01-07T06:00:00Z,2027-01-07T07:00:00Z\n")
+    write_file("b.csv", "shift,from,to\nlate,2027-01-07T07:00:00Z,2027-01-07T08:00:00Z\n")
+    expect run_command("forecast visit {options}") == refusal("{name} was given twice (see --help)")
+  })
+}
