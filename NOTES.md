@@ -94,3 +94,4 @@ With a roster, rules 3, 6 and 10 hold for each shift, with time outside it count
   the start is in a range, since it may work only by pausing. No other start is offered in its place.
 - The reason against a later start names only the first step that would be unsafe, with the highest
   wind over all of that step.
+- A repeated `--suggest-later` is the same as one.

@@ -67,7 +67,8 @@ timetable's pauses are added up, and if it's safe to start that much later, one 
 later, with no pauses, would put a step in wind over its limit.
 
 It exits with 0 if there's a workable start (with a roster, in any shift), 1 if there's none, 2 for
-a mistake in the options or the files, and 3 if the report couldn't be written.
+a mistake in the options or the files, and 3 if the report couldn't be written. Giving `--shifts`
+or `--max-gap` twice is a mistake, even with the same value.
 
 ## The files
 All are CSV in UTF-8, with a header. Speeds can be in any unit, so long as the forecast and the

@@ -124,7 +124,10 @@ fn run(options: Options) -> Bool {
 }
 
 fn main() -> u8 {
-  options = cli.read<Options>("weather-window") catch e { return cli.report(e) }
+  options = cli.read<Options>("weather-window", reject_repeats: true) catch e {
+    return cli.report(e)
+  }
+
   is_workable = run(options) catch e {
     return match e {
       BadInput(bad) => io.report(2, "weather-window: {system.unquoted_line(bad.message)}")

@@ -1667,7 +1667,7 @@ test "a row with a line break in quotes is still refused for its form first" wit
   })
 }
 
-test "an option that's given twice is refused, even with the same value" with scenarios {
+test "--shifts or --max-gap given twice is refused, even with the same value" with scenarios {
   (options, name) = each(
     ("--shifts a.csv --shifts b.csv", "--shifts"),
     ("--shifts a.csv --max-gap 2h --shifts=a.csv", "--shifts"),
@@ -1681,5 +1681,12 @@ test "an option that's given twice is refused, even with the same value" with sc
     write_file("a.csv", "shift,from,to\nearly,2027-01-07T06:00:00Z,2027-01-07T07:00:00Z\n")
     write_file("b.csv", "shift,from,to\nlate,2027-01-07T07:00:00Z,2027-01-07T08:00:00Z\n")
     expect run_command("forecast visit {options}") == refusal("{name} was given twice (see --help)")
+  })
+}
+
+test "--suggest-later given twice is the same as once" with scenarios {
+  with_tool(() => {
+    expect run_command("forecast visit --suggest-later --suggest-later")
+      == run_command("forecast visit --suggest-later")
   })
 }
