@@ -83,15 +83,11 @@ With a roster, rules 3, 6 and 10 hold for each shift, with time outside it count
   given. A shift inside an overlong gap is covered, and is lost to the gap.
 - Overtime is for the earliest start, at or after `from` and before `to`, that would work with no
   roster. It runs from `to` until the finish, however long, and whatever other shifts there are.
-- An overtime timetable is for its start alone, so it has no slide warning. Its later start is
-  judged with no roster, and may be past the shift's end.
 - `Z`, `+00:00` and `-00:00` are the same offset, so a shift that mixes them gets no warning about
   the clocks. The forecast's offsets never cause one.
 - A time in a shift's part is written in UTC if the crew's clock would put it outside the years 0 to
   9999.
 - The counts in `Workable shifts: 1 of 1000.` have no commas.
 - A later start is suggested only if the visit is safe from it with no pauses. It isn't enough that
-  the start is in a range, since it may work only by pausing. No other start is offered in its place.
-- The reason against a later start names only the first step that would be unsafe, with the highest
-  wind over all of that step.
+  the start is in a range, since it may work only by pausing.
 - A repeated `--suggest-later` is the same as one.

@@ -52,6 +52,11 @@ Add a roster with `--shifts`, to see which of the crew's shifts can take the vis
         It would have to begin 15m earlier, at 2027-01-07T18:00:00Z.
 
     With 15m of overtime, the crew could start at 2027-01-07T16:00:00Z and finish at 2027-01-07T18:45:00Z.
+    Overtime timetable, with a tightest margin of 0.9:
+      step     from                  to                    wind  limit  margin
+      climb    2027-01-07T16:00:00Z  2027-01-07T16:45:00Z   7.1     12     4.9
+      lift     2027-01-07T16:45:00Z  2027-01-07T18:15:00Z   7.1      8     0.9
+      descend  2027-01-07T18:15:00Z  2027-01-07T18:45:00Z   6.6     12     5.4
 
 Add `--suggest-later`, with or without a roster, to have the crew do its waiting at base. A
 timetable's pauses are added up, and if it's safe to start that much later, one more line says so:
@@ -63,8 +68,10 @@ timetable's pauses are added up, and if it's safe to start that much later, one 
     To finish at the same time with no pauses, start 15m later, at 2027-01-07T09:15:00Z.
     ...
 
-**If a timetable has a pause but gets no such line, don't do the sum by hand.** Starting that much
-later, with no pauses, would put a step in wind over its limit.
+If it isn't safe, no other start is offered. The line names the first step that would be unsafe, with
+the highest wind over all of that step:
+
+    Don't start 2h15m later with no pauses: climb would meet wind of up to 13.5, with a limit of 12.
 
 It exits with 0 if there's a workable start (with a roster, in any shift), 1 if there's none, 2 for
 a mistake in the options or the files, and 3 if the report couldn't be written. Giving `--shifts`
@@ -123,10 +130,10 @@ forecast, allow more with an option such as `--max-gap 3h`. Time outside the for
 Both ends of a range are workable. Its timetable is for its first start. There, `wind` is the highest
 reading at either end of any stretch that's touched, and `margin` is the limit less that.
 
-To slide a timetable is to move all its steps and pauses later by the same amount, keeping their
-lengths. That's safe as far as the start in the warning under it, or to the end of its range if it
-has none. The range's later starts still work, but may need different pauses. The margin is for the
-timetable as printed, and a slid one may have less to spare.
+To slide a sample timetable is to move all its steps and pauses later by the same amount, keeping
+their lengths. That's safe as far as the start in the warning under it, or to the end of its range
+if it has none. The range's later starts still work, but may need different pauses. The margin is
+for the timetable as printed, and a slid one may have less to spare.
 
 A suggested start moves steps to new times, where each is judged again by its own limit. So a gust
 that the crew may wait out, but can't work in, can rule one out. A visit from a suggested start may
@@ -139,7 +146,10 @@ exactly at `from` and end exactly at `to`. A stretch that's partly in the shift 
 both its readings and its whole length.
 
 A shift with no workable start is quoted overtime if some start in it would work with no roster.
-That's for the earliest such start, with the shortest pauses. It never makes the shift workable.
+That's for the earliest such start, with the shortest pauses. It never makes the shift workable. The
+quote is followed by its timetable, which is for that start alone. So it has no slide warning, and
+may be unsafe to slide at all. `--suggest-later` judges it with no roster, so its later start may be
+past the shift's end.
 
 ## What's proved
 These proofs begin once the files have been read, and stop before the results are put into words.
@@ -159,10 +169,6 @@ If there's a workable start:
 - A timetable stays safe, pauses included, all the way as it slides to the start in its warning, or
   to the end of its range if it needs no warning. A warning's start is in the range, and half a
   second past it the timetable is unsafe.
-- A start from `--suggest-later` is the timetable's start plus all its pauses. From it, with every
-  step at full length and no pauses, the visit is safe, stays inside any shift, and ends exactly
-  when the timetable does.
-- That start is found whenever the timetable has a pause and the start is safe, and never otherwise.
 
 If there's none:
 - Something is always found to blame, and never for a visit that's workable.
@@ -184,10 +190,20 @@ For each shift:
 - If any safe timetable lies inside the shift, the shift is workable and that start is in a range.
 - Overtime is found if, and only if, the shift has no workable start but some start in it would work
   with no roster. It's for the earliest of those. With that much overtime, there's a safe timetable
-  from that start, and with a second less there's none from any. **That timetable may need pauses,
-  which the quote doesn't show, so working straight through may be unsafe.**
+  from that start, and with a second less there's none from any.
+- Every quote has a timetable that starts and finishes when the quote says. With no roster, all that
+  the first list says of a timetable holds for it, apart from sliding.
 
-One thing is proved about reading: a forecast whose last line has no line break is never accepted.
+For `--suggest-later`:
+- Every timetable that pauses gets a safe later start or a reason against it, and no other timetable
+  gets either. Both are about the timetable's start plus all its pauses.
+- From a start that's called safe, with every step at full length and no pauses, the visit is safe
+  and ends exactly when the timetable does. If it's judged for a shift, it stays inside that shift.
+- A reason names the first step that would be unsafe, and the highest reading that counts for that
+  step, which is over its limit.
+
+Two things are proved about reading. A forecast whose last line has no line break is never accepted,
+and no cell that's taken from any of the files has an LF or a CR in it.
 
 One proof covers the whole program, including reading and printing: no input makes it crash, as an
 overflow or a bad index would. It can still run out of memory. The searches for starts, for what's
@@ -200,13 +216,14 @@ to blame and for overtime are also proved to end.
   byte inside its lines.
 - The report's words, times and numbers, including that a slide which stops short gets its warning,
   and the exit codes. Reports of workable starts are compared word for word with a slow model's, on
-  generated files, as are a roster's count, headings and overtime. The reasons for a blocked visit,
-  and a shift's offset, have examples.
-- That `--suggest-later` prints each start that it finds, with its length and in its place, and
-  changes nothing else in the report or the exit code. Each generated case is run with and without it.
+  generated files, as are a roster's count, headings, warnings about the clocks, and overtime with its
+  timetables. The reasons for a blocked visit, and the offset that a shift begins with, have examples.
+- That `--suggest-later` prints each start or reason that it finds, with its length and in its place,
+  judges overtime with no roster, and changes nothing else in the report or the exit code. Each
+  generated case is run with and without it.
 - How much of the forecast or the shift a step loses to each cause, against the same model.
 - Speed. A year of samples at one a minute, with a visit of a few steps, takes about a second, with
   or without a thousand eight-hour shifts. Each shift takes time in proportion to its samples.
 
-Each suggested start is checked against the forecast on every run, and left out if it's unsafe.
+Each later start is checked against the forecast on every run, and warned against if it's unsafe.
 That check is proved to be exact. No other rule depends on the program checking its own answer.

@@ -1,4 +1,5 @@
 # Reviews
+Gaps 1, 4, 5, 9 and 11 have since been fixed, as has the option that's given twice. The others stand.
 
 ## 2027-01-06, at 8d049ce
 **No bug was found.** There are some gaps for the owner to decide, below.
