@@ -133,7 +133,7 @@ fn misfit(forecast: Forecast, steps: [Step], at: Size) -> Misfit? {
 }
 
 // Returns the times in `ready` from which `step` can be done without leaving `window`.
-fn starts_inside(window: Span, step: Step, ready: TimeSet) -> List<Span> {
+fn forward_starts(window: Span, step: Step, ready: TimeSet) -> List<Span> {
   claim every start: Half {
     end = start + 2 * step.duration
     covers(result, start)
@@ -151,12 +151,12 @@ fn starts_among(forecast: Forecast, step: Step, ready: TimeSet) -> TimeSet {
   }
 
   windows = forecast.windows(step.limit)
-  starts = windows.flat_map(window => starts_inside(window, step, ready))
+  starts = windows.flat_map(window => forward_starts(window, step, ready))
 
-  // Each start comes from one window, so what `starts_inside` claims applies to it.
+  // Each start comes from one window, so what `forward_starts` claims applies to it.
   prove every start: Half {
     covers(starts, start)
-      == any window in windows { covers(starts_inside(window, step, ready), start) }
+      == any window in windows { covers(forward_starts(window, step, ready), start) }
   }
 
   TimeSet.of(starts)
@@ -172,7 +172,7 @@ fn starts_alone(forecast: Forecast, step: Step) -> TimeSet {
 }
 
 // Returns the times until which the crew can wait after one of `ends`, without leaving `window`.
-fn waits_inside(window: Span, pause: Pause, ends: TimeSet) -> List<Span> {
+fn forward_waits(window: Span, pause: Pause, ends: TimeSet) -> List<Span> {
   claim every next: Half {
     covers(result, next) == any end: Half {
       end <= next
@@ -209,11 +209,12 @@ fn ready_after(forecast: Forecast, step: Step, ends: TimeSet) -> TimeSet {
 
   pause = step.pause else return ends
   windows = forecast.windows(pause.limit)
-  waits = windows.flat_map(window => waits_inside(window, pause, ends))
+  waits = windows.flat_map(window => forward_waits(window, pause, ends))
 
-  // Each wait comes from one window, so what `waits_inside` claims applies to it.
+  // Each wait comes from one window, so what `forward_waits` claims applies to it.
   prove every next: Half {
-    covers(waits, next) == any window in windows { covers(waits_inside(window, pause, ends), next) }
+    covers(waits, next)
+      == any window in windows { covers(forward_waits(window, pause, ends), next) }
   }
 
   prove every end: Half, next: Half {

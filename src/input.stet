@@ -80,26 +80,26 @@ fn Sheet.refuse_other_columns(self, known: [Str]) {
   }
 }
 
-fn misfit(rows: Sheet, column: Str, kind: Kind) -> Mistake {
+fn bad_cell(rows: Sheet, column: Str, kind: Kind) -> Mistake {
   rows.mistake("{column} is \"{rows.cell(column)}\", but must be {kind.description}")
 }
 
 fn limit_in(rows: Sheet, column: Str) -> Speed {
-  notation.read_limit(rows.cell(column)) else fail misfit(rows, column, :limit)
+  notation.read_limit(rows.cell(column)) else fail bad_cell(rows, column, :limit)
 }
 
 fn duration_in(rows: Sheet, column: Str) -> Seconds {
-  notation.read_duration(rows.cell(column)) else fail misfit(rows, column, :duration)
+  notation.read_duration(rows.cell(column)) else fail bad_cell(rows, column, :duration)
 }
 
 fn time_in(rows: Sheet, column: Str) -> LocalTime {
-  notation.read_time(rows.cell(column)) else fail misfit(rows, column, :time)
+  notation.read_time(rows.cell(column)) else fail bad_cell(rows, column, :time)
 }
 
 fn wind_in(rows: Sheet) -> Speed? {
   text = rows.cell("wind")
   if ["", "na", "n/a", "nan", "null"].any(word => text.equals_no_case_ascii(word)) { return none }
-  some(notation.read_wind(text) else fail misfit(rows, "wind", :wind))
+  some(notation.read_wind(text) else fail bad_cell(rows, "wind", :wind))
 }
 
 // What's left of a line may look whole, as when 16.2 is cut to 1. This looks at bytes and not text,

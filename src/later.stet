@@ -115,7 +115,7 @@ proof fn times_add_up(forecast: Forecast, steps: [Step], slots: [Slot], count: I
 
 // The harms of a suggestion. The first is that a crew that follows it spends a second of a step
 // without two readings around it that are close together, and both within that step's limit.
-pub proof fn later_crew_is_never_exposed(
+pub proof fn suggested_start_never_exposes_crew(
   forecast: Forecast,
   visit: Visit,
   slots: [Slot],
@@ -134,7 +134,7 @@ pub proof fn later_crew_is_never_exposed(
 }
 
 // The second is that it has the crew out before its shift begins, or after it ends.
-pub proof fn later_crew_keeps_to_its_shift(
+pub proof fn suggested_start_keeps_to_its_shift(
   forecast: Forecast,
   visit: Visit,
   slots: [Slot],

@@ -104,12 +104,12 @@ pub data Activity { from: Int, to: Int, limit: Speed }
 
 // Slides a timetable half a second at a time, and returns its last start before it turns unsafe.
 pub fn last_slid_start(forecast: Forecast, timetable: [Activity]) -> Int {
-  var shift = 1
-  while timetable.all(row => is_within(forecast, row.from + shift, row.to + shift, row.limit)) {
-    shift += 1
+  var slide = 1
+  while timetable.all(row => is_within(forecast, row.from + slide, row.to + slide, row.limit)) {
+    slide += 1
   }
 
-  timetable[0].from + shift - 1
+  timetable[0].from + slide - 1
 }
 
 // Whether the steps can be done one straight after another, from the half second `start`.

@@ -29,10 +29,10 @@ test "a long reading is rounded up, to the next thousandth" (thousandths: u32, z
   expect read_limit("{exact}1") is none
 }
 
-test "a reading's value doesn't depend on how it's written" (count: u32, places: u8, shift: u8) {
+test "a reading's value doesn't depend on how it's written" (count: u32, places: u8, point: u8) {
   // The reading is count / 10^scale, and is written with `moved` digits after its point.
   scale = Int(places) % 16
-  moved = Int(shift) % 25
+  moved = Int(point) % 25
   padded = Int(count).zero_pad(25)
   exponent = moved - scale
   text = "{padded.first_bytes(25 - moved)}.{padded.last_bytes(moved)}"

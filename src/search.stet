@@ -5,7 +5,7 @@ import ./times { Half, Span, TimeSet, covers }
 import ./visit { Pause, Step, can_finish }
 
 // Returns the times from which the crew can wait for one of `next_starts` without leaving `window`.
-fn waits_inside(window: Span, pause: Pause, next_starts: TimeSet) -> List<Span> {
+fn backward_waits(window: Span, pause: Pause, next_starts: TimeSet) -> List<Span> {
   claim every end: Half {
     covers(result, end) == any next: Half {
       end <= next
@@ -44,18 +44,18 @@ fn ends_before(forecast: Forecast, step: Step, next_starts: TimeSet) -> TimeSet 
   prove every end: Half { step.can_wait(forecast, end, end) }
   pause = step.pause else return next_starts
   windows = forecast.windows(pause.limit)
-  waits = windows.flat_map(window => waits_inside(window, pause, next_starts))
+  waits = windows.flat_map(window => backward_waits(window, pause, next_starts))
 
-  // Each wait comes from one window, so what `waits_inside` claims applies to it.
+  // Each wait comes from one window, so what `backward_waits` claims applies to it.
   prove every end: Half {
     covers(waits, end)
-      == any window in windows { covers(waits_inside(window, pause, next_starts), end) }
+      == any window in windows { covers(backward_waits(window, pause, next_starts), end) }
   }
 
   // A wait that stays inside its window is one that the step allows.
   prove every window in windows {
     every end: Half {
-      if covers(waits_inside(window, pause, next_starts), end) {
+      if covers(backward_waits(window, pause, next_starts), end) {
         any next: Half {
           step.can_wait(forecast, end, next) and covers(next_starts.spans, next)
         }
@@ -67,7 +67,7 @@ fn ends_before(forecast: Forecast, step: Step, next_starts: TimeSet) -> TimeSet 
 }
 
 // Returns the times from which `step` ends at one of `ends` without leaving `window`.
-fn starts_inside(window: Span, step: Step, ends: TimeSet) -> List<Span> {
+fn backward_starts(window: Span, step: Step, ends: TimeSet) -> List<Span> {
   claim every start: Half {
     end = start + 2 * step.duration
     covers(result, start) == (window.holds(start) and window.holds(end) and covers(ends.spans, end))
@@ -86,12 +86,12 @@ fn starts_ending_in(forecast: Forecast, step: Step, ends: TimeSet) -> TimeSet {
   }
 
   windows = forecast.windows(step.limit)
-  starts = windows.flat_map(window => starts_inside(window, step, ends))
+  starts = windows.flat_map(window => backward_starts(window, step, ends))
 
-  // Each start comes from one window, so what `starts_inside` claims applies to it.
+  // Each start comes from one window, so what `backward_starts` claims applies to it.
   prove every start: Half {
     covers(starts, start)
-      == any window in windows { covers(starts_inside(window, step, ends), start) }
+      == any window in windows { covers(backward_starts(window, step, ends), start) }
   }
 
   TimeSet.of(starts)

@@ -156,24 +156,24 @@ pub fn timetable_from(
   slots
 }
 
-// Whether the period is safe if it's moved later by `shift` half seconds.
-spec fn Period.is_safe_slid(self, forecast: Forecast, shift: Int) -> Bool {
-  forecast.is_safe(2 * @from + shift, 2 * @to + shift, @limit)
+// Whether the period is safe if it's moved later by `slide` half seconds.
+spec fn Period.is_safe_slid(self, forecast: Forecast, slide: Int) -> Bool {
+  forecast.is_safe(2 * @from + slide, 2 * @to + slide, @limit)
 }
 
-pub spec fn Slot.is_safe_slid(self, forecast: Forecast, shift: Int) -> Bool {
-  @work.is_safe_slid(forecast, shift)
-    and if @pause is some(pause) { pause.is_safe_slid(forecast, shift) }
+pub spec fn Slot.is_safe_slid(self, forecast: Forecast, slide: Int) -> Bool {
+  @work.is_safe_slid(forecast, slide)
+    and if @pause is some(pause) { pause.is_safe_slid(forecast, slide) }
 }
 
-// The shift, in half seconds, that takes the timetable to `slides_to`.
-spec fn Opening.last_shift(self) -> Int { 2 * @slides_to - 2 * @starts.from }
+// The slide, in half seconds, that takes the timetable to `slides_to`.
+spec fn Opening.last_slide(self) -> Int { 2 * @slides_to - 2 * @starts.from }
 
 // Whether the first `count` slots are safe all the way to `slides_to`.
 spec fn Opening.slides_safely(self, forecast: Forecast, count: Int) -> Bool {
   every at, slot in @timetable {
-    every shift: Half {
-      if at < count and 0 <= shift <= @last_shift() { slot.is_safe_slid(forecast, shift) }
+    every slide: Half {
+      if at < count and 0 <= slide <= @last_slide() { slot.is_safe_slid(forecast, slide) }
     }
   }
 }
@@ -181,7 +181,7 @@ spec fn Opening.slides_safely(self, forecast: Forecast, count: Int) -> Bool {
 // Whether `slides_to` is the range's last start, or else a slot is unsafe half a second past it.
 spec fn Opening.slides_fully(self, forecast: Forecast) -> Bool {
   @slides_to == @starts.to
-    or any slot in @timetable { not slot.is_safe_slid(forecast, @last_shift() + 1) }
+    or any slot in @timetable { not slot.is_safe_slid(forecast, @last_slide() + 1) }
 }
 
 // Returns how many seconds a period can slide before it leaves its window.
@@ -195,8 +195,8 @@ fn Period.slack(self, forecast: Forecast, windows: [Span]) -> Int {
   }
 
   claim result >= 0 and not @is_safe_slid(forecast, 2 * result + 1)
-  claim every shift: Half {
-    if 0 <= shift <= 2 * result { @is_safe_slid(forecast, shift) }
+  claim every slide: Half {
+    if 0 <= slide <= 2 * result { @is_safe_slid(forecast, slide) }
   }
 
   windows[windows.partition_point(window => window.to < @to)].to - @to
@@ -348,7 +348,7 @@ pub proof fn crew_is_never_exposed(forecast: Forecast, visit: Visit, slots: [Slo
 
 // The third is that the same happens to a crew that does everything `delay` seconds later than its
 // timetable says, though it started no later than the planner was told that it could.
-pub proof fn late_crew_is_never_exposed(
+pub proof fn sliding_never_exposes_crew(
   forecast: Forecast,
   visit: Visit,
   opening: Opening,
