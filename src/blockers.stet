@@ -1,7 +1,8 @@
 // Works out what blocks a visit that has no workable start.
 import ./forecast { Forecast, Hazard, Speed }
+import ./reach { ready_after, starts_alone, starts_among }
 import ./times { Half, Span, Time, TimeSet, covers }
-import ./visit { Pause, Step, Visit, can_reach, directions_agree, is_reachable, is_workable }
+import ./visit { Step, Visit, can_reach, directions_agree, is_reachable, is_workable }
 
 pub type Obstacle = stretch(Span, Hazard) | end_of_forecast(Time) | end_of_shift(Time)
 
@@ -130,100 +131,6 @@ fn misfit(forecast: Forecast, steps: [Step], at: Size) -> Misfit? {
     longest: longest.map(window => (window, obstacle_after(forecast, window.from, step.limit))),
     losses: losses_under(forecast, step.limit),
   }
-}
-
-// Returns the times in `ready` from which `step` can be done without leaving `window`.
-fn forward_starts(window: Span, step: Step, ready: TimeSet) -> List<Span> {
-  claim every start: Half {
-    end = start + 2 * step.duration
-    covers(result, start)
-      == (window.holds(start) and window.holds(end) and covers(ready.spans, start))
-  }
-
-  if window.length() < step.duration { return [] }
-  ready.inside(Span { from: window.from, to: window.to - step.duration })
-}
-
-// Returns the times when `step` can begin, if it has to be one of `ready`.
-fn starts_among(forecast: Forecast, step: Step, ready: TimeSet) -> TimeSet {
-  claim every start: Half {
-    covers(result.spans, start) == (step.can_start(forecast, start) and covers(ready.spans, start))
-  }
-
-  windows = forecast.windows(step.limit)
-  starts = windows.flat_map(window => forward_starts(window, step, ready))
-
-  // Each start comes from one window, so what `forward_starts` claims applies to it.
-  prove every start: Half {
-    covers(starts, start)
-      == any window in windows { covers(forward_starts(window, step, ready), start) }
-  }
-
-  TimeSet.of(starts)
-}
-
-// Returns the times when `step` can begin, if nothing has to come before it.
-fn starts_alone(forecast: Forecast, step: Step) -> TimeSet {
-  claim every start: Half {
-    covers(result.spans, start) == step.can_start(forecast, start)
-  }
-
-  starts_among(forecast, step, TimeSet.of(forecast.windows(step.limit)))
-}
-
-// Returns the times until which the crew can wait after one of `ends`, without leaving `window`.
-fn forward_waits(window: Span, pause: Pause, ends: TimeSet) -> List<Span> {
-  claim every next: Half {
-    covers(result, next) == any end: Half {
-      end <= next
-        and window.holds(end)
-        and window.holds(next)
-        and pause.can_last(next - end)
-        and covers(ends.spans, end)
-    }
-  }
-
-  inside = ends.inside(window)
-  waits = inside.map(end => {
-    latest = if pause.longest is some(longest) { end.to + longest } else { window.to }
-    Span { from: end.from, to: min(latest, window.to) }
-  })
-
-  // The shortest wait is the one that shows that there is one.
-  prove every i in 0..inside.size {
-    every next: Half {
-      if waits[i].holds(next) { covers(inside, min(next, 2 * inside[i].to)) }
-    }
-  }
-
-  waits
-}
-
-// Returns the times when the crew can be ready for the next step, if `step` ends at one of `ends`.
-fn ready_after(forecast: Forecast, step: Step, ends: TimeSet) -> TimeSet {
-  claim every next: Half {
-    covers(result.spans, next) == any end: Half {
-      covers(ends.spans, end) and step.can_wait(forecast, end, next)
-    }
-  }
-
-  pause = step.pause else return ends
-  windows = forecast.windows(pause.limit)
-  waits = windows.flat_map(window => forward_waits(window, pause, ends))
-
-  // Each wait comes from one window, so what `forward_waits` claims applies to it.
-  prove every next: Half {
-    covers(waits, next)
-      == any window in windows { covers(forward_waits(window, pause, ends), next) }
-  }
-
-  prove every end: Half, next: Half {
-    if next != end and step.can_wait(forecast, end, next) and covers(ends.spans, end) {
-      covers(waits, next)
-    }
-  }
-
-  ends.including(waits)
 }
 
 // The step before the blocked one can end at `end`, and the blocked one would fit from `start`.
@@ -372,7 +279,7 @@ fn mismatch(forecast: Forecast, steps: [Step], at: Size, ends: TimeSet) -> Misma
   }
 }
 
-// Goes forward through the steps, unlike the search, to find how far a crew could get.
+// Goes forward through the steps, until it comes to one that no crew could get to.
 fn first_mismatch(forecast: Forecast, steps: Visit) -> Mismatch? {
   proved require steps[0].fits(forecast)
   claim if result is some(found) {
