@@ -121,6 +121,29 @@ pub spec fn Forecast.is_safe(self, from: Int, to: Int, limit: Speed) -> Bool {
     }
 }
 
+// Whether a second lies between two readings that are close together, and both within the limit.
+// The harms are stated with this, so that they can't share a mistake with `is_safe`.
+pub spec fn is_calm(forecast: Forecast, second: Int, limit: Speed) -> Bool {
+  any at in 1..forecast.samples.size {
+    before = forecast.samples[at - 1]
+    after = forecast.samples[at]
+    before.time <= second < after.time <= before.time + forecast.max_gap
+      and (before.wind, after.wind) is (some(first), some(last))
+      and max(first, last) <= limit
+  }
+}
+
+pub proof fn safe_time_is_calm(
+  forecast: Forecast,
+  from: Time,
+  to: Time,
+  limit: Speed,
+  second: Time,
+) {
+  require forecast.is_safe(2 * from, 2 * to, limit) and from <= second < to
+  claim is_calm(forecast, second, limit)
+}
+
 // Why a stretch can't be used.
 pub type Hazard = long_gap | missing_reading | high_wind(Speed)
 

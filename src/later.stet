@@ -1,8 +1,8 @@
 // Judges the later start that would let a crew do its waiting at base, and still finish at the same
 // time.
-import ./forecast { Forecast, Speed }
+import ./forecast { Forecast, Speed, is_calm, safe_time_is_calm }
 import ./times { Hours, Seconds, Time }
-import ./timetable { Slot, is_calm, is_timetable }
+import ./timetable { Slot, is_timetable }
 import ./visit { Step, Visit }
 
 // What would come of starting `delay` later than a timetable does, and taking no pauses.
@@ -130,7 +130,7 @@ pub proof fn suggested_start_never_exposes_crew(
   claim is_calm(forecast, second, visit[at].limit)
 
   spec from = start + work_time(visit[..at])
-  timetable.safe_time_is_calm(forecast, from, from + visit[at].duration, visit[at].limit, second)
+  safe_time_is_calm(forecast, from, from + visit[at].duration, visit[at].limit, second)
 }
 
 // The second is that it has the crew out before its shift begins, or after it ends.

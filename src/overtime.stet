@@ -1,7 +1,8 @@
 // Works out how late a crew would have to stay, if the visit doesn't fit in its shift.
 import ./forecast { Forecast }
+import ./search { are_starts }
 import ./times { Half, Hours, Time, TimeSet }
-import ./timetable { Slot, are_starts, is_timetable }
+import ./timetable { Slot, is_timetable }
 import ./visit { Step, Visit, can_finish, is_workable }
 
 // The crew starts in its shift, and finishes `length` seconds after the shift ends.

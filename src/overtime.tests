@@ -1,7 +1,6 @@
 import random
 import ./helpers { every_ten, hours, step }
 import ./model
-import ./search
 import ./visit { Pause }
 
 fn overtime_for(forecast: Forecast, visit: Visit, shift: Hours) -> Overtime? {

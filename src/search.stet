@@ -97,14 +97,18 @@ fn starts_ending_in(forecast: Forecast, step: Step, ends: TimeSet) -> TimeSet {
   TimeSet.of(starts)
 }
 
-// For each step, returns the times when it can begin and all the later steps can follow it.
-pub fn starts_by_step(forecast: Forecast, steps: [Step]) -> List<TimeSet> {
-  claim result.size == steps.size
-  claim every at in 0..steps.size {
+// Whether `starts` has, for each step, just the times when it can begin and all the later steps can
+// follow it.
+pub spec fn are_starts(forecast: Forecast, steps: [Step], starts: [TimeSet]) -> Bool {
+  starts.size == steps.size and every at in 0..steps.size {
     every start: Half {
-      covers(result[at].spans, start) == can_finish(forecast, steps, at, start)
+      covers(starts[at].spans, start) == can_finish(forecast, steps, at, start)
     }
   }
+}
+
+pub fn starts_by_step(forecast: Forecast, steps: [Step]) -> List<TimeSet> {
+  claim are_starts(forecast, steps, result)
 
   var starts = List.filled(steps.size, TimeSet.of([]))
   for at in reverse 0..steps.size {

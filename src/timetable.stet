@@ -1,8 +1,8 @@
 // Turns the search's results into what the planner is shown: each range of starts, with a sample
 // timetable and its tightest margin.
-import ./forecast { Forecast, Speed }
-import ./search
-import ./times { Half, Hours, Span, Time, TimeSet, are_apart, covers }
+import ./forecast { Forecast, Speed, is_calm, safe_time_is_calm }
+import ./search { are_starts }
+import ./times { Half, Hours, Span, Time, TimeSet, are_apart }
 import ./visit { Step, Visit, can_finish }
 
 // A time of working or pausing, with the limit that applies and the highest reading that counts.
@@ -90,14 +90,6 @@ fn measure(forecast: Forecast, from: Time, to: Time, limit: Speed) -> Period {
   proved require forecast.is_safe(2 * from, 2 * to, limit)
 
   Period { from, to, limit, peak: forecast.peak(from, to, limit) }
-}
-
-pub spec fn are_starts(forecast: Forecast, steps: [Step], starts: [TimeSet]) -> Bool {
-  starts.size == steps.size and every at in 0..steps.size {
-    every start: Half {
-      covers(starts[at].spans, start) == can_finish(forecast, steps, at, start)
-    }
-  }
 }
 
 // Does step number `at` from `start`, and then pauses no longer than the later steps need.
@@ -379,25 +371,4 @@ pub proof fn sliding_never_exposes_crew(
   }
 
   prove every slot in opening.timetable { slot.is_safe_slid(forecast, 2 * delay) }
-}
-
-pub spec fn is_calm(forecast: Forecast, second: Int, limit: Speed) -> Bool {
-  any at in 1..forecast.samples.size {
-    before = forecast.samples[at - 1]
-    after = forecast.samples[at]
-    before.time <= second < after.time <= before.time + forecast.max_gap
-      and (before.wind, after.wind) is (some(first), some(last))
-      and max(first, last) <= limit
-  }
-}
-
-pub proof fn safe_time_is_calm(
-  forecast: Forecast,
-  from: Time,
-  to: Time,
-  limit: Speed,
-  second: Time,
-) {
-  require forecast.is_safe(2 * from, 2 * to, limit) and from <= second < to
-  claim is_calm(forecast, second, limit)
 }
