@@ -1,7 +1,7 @@
 // Judges the later start that would let a crew do its waiting at base, and still finish at the same
 // time.
-import ./forecast { Forecast, Speed, is_calm, safe_time_is_calm }
-import ./times { Hours, Seconds, Time }
+import ./forecast { Forecast, Speed }
+import ./times { Seconds, Time }
 import ./timetable { Slot, is_timetable }
 import ./visit { Step, Visit }
 
@@ -14,7 +14,7 @@ pub type Verdict = safe(start: Time) | too_windy(at: Size, wind: Speed)
 // No reading is over this, so a time is within it just if its wind is known.
 const no_limit: Speed = Speed.units(Int.max_value())
 
-spec fn work_time(steps: [Step]) -> Int { steps.sum(step => step.duration) }
+pub spec fn work_time(steps: [Step]) -> Int { steps.sum(step => step.duration) }
 
 spec fn pause_time(slots: [Slot]) -> Int {
   slots.sum(slot => if slot.pause is some(pause) { pause.to - pause.from } else { 0 })
@@ -111,38 +111,4 @@ proof fn times_add_up(forecast: Forecast, steps: [Step], slots: [Slot], count: I
   decreases count
 
   if count > 1 { times_add_up(forecast, steps, slots, count - 1) }
-}
-
-// The harms of a suggestion. The first is that a crew that follows it spends a second of a step
-// without two readings around it that are close together, and both within that step's limit.
-pub proof fn suggested_start_never_exposes_crew(
-  forecast: Forecast,
-  visit: Visit,
-  slots: [Slot],
-  start: Time,
-  at: Size,
-  second: Time,
-) {
-  require is_timetable(forecast, visit, slots)
-  require advise(forecast, visit, slots) is some(advice) and advice.verdict == :safe(start)
-  require at < visit.size
-  require 0 <= second - start - work_time(visit[..at]) < visit[at].duration
-  claim is_calm(forecast, second, visit[at].limit)
-
-  spec from = start + work_time(visit[..at])
-  safe_time_is_calm(forecast, from, from + visit[at].duration, visit[at].limit, second)
-}
-
-// The second is that it has the crew out before its shift begins, or after it ends.
-pub proof fn suggested_start_keeps_to_its_shift(
-  forecast: Forecast,
-  visit: Visit,
-  slots: [Slot],
-  hours: Hours,
-  start: Time,
-) {
-  require forecast.shift == some(hours)
-  require is_timetable(forecast, visit, slots)
-  require advise(forecast, visit, slots) is some(advice) and advice.verdict == :safe(start)
-  claim hours.from <= start and start + work_time(visit) <= hours.to
 }

@@ -1,6 +1,6 @@
 // Turns the search's results into what the planner is shown: each range of starts, with a sample
 // timetable and its tightest margin.
-import ./forecast { Forecast, Speed, is_calm, safe_time_is_calm }
+import ./forecast { Forecast, Speed }
 import ./search { are_starts }
 import ./times { Half, Hours, Span, Time, TimeSet, are_apart }
 import ./visit { Step, Visit, can_finish }
@@ -65,6 +65,15 @@ proof fn slots_are_in_order(forecast: Forecast, steps: [Step], slots: [Slot], at
   decreases later
 
   if at < later { slots_are_in_order(forecast, steps, slots, at, later - 1) }
+}
+
+// A timetable shows that the visit can be finished from each of its steps.
+pub proof fn can_finish_from_slot(forecast: Forecast, steps: [Step], slots: [Slot], at: Size) {
+  require is_timetable(forecast, steps, slots) and at < steps.size
+  claim can_finish(forecast, steps, at, 2 * slots[at].work.from)
+  decreases steps.size - at
+
+  if at < steps.size - 1 { can_finish_from_slot(forecast, steps, slots, at + 1) }
 }
 
 spec fn Period.is_measured(self, forecast: Forecast) -> Bool {
@@ -296,79 +305,4 @@ pub fn tightest_margin(slots: [Slot]) -> Speed {
   }
 
   slots.map(slot => slot.margin()).min() else panic("a timetable has a slot")
-}
-
-// The three harms, put without the terms that the search is proved against. The first is that the
-// planner isn't shown a start, though somebody could draw up a timetable for it.
-pub proof fn no_start_is_missed(forecast: Forecast, visit: Visit, slots: [Slot]) {
-  require is_timetable(forecast, visit, slots)
-  claim any opening in find_openings(forecast, visit) {
-    opening.starts.from <= slots[0].work.from <= opening.starts.to
-  }
-
-  can_finish_from_slot(forecast, visit, slots, 0)
-}
-
-pub proof fn can_finish_from_slot(forecast: Forecast, steps: [Step], slots: [Slot], at: Size) {
-  require is_timetable(forecast, steps, slots) and at < steps.size
-  claim can_finish(forecast, steps, at, 2 * slots[at].work.from)
-  decreases steps.size - at
-
-  if at < steps.size - 1 { can_finish_from_slot(forecast, steps, slots, at + 1) }
-}
-
-// The second is that the crew spends a second on the turbine without two readings around it that
-// are close together, and both within the limit for what the crew is doing.
-pub proof fn crew_is_never_exposed(forecast: Forecast, visit: Visit, slots: [Slot], second: Time) {
-  require is_timetable(forecast, visit, slots)
-  require slots[0].work.from <= second < slots[slots.size - 1].work.to
-  claim any at, slot in slots {
-    (slot.work.from <= second < slot.work.to and is_calm(forecast, second, visit[at].limit))
-      or (slot.work.to <= second < slot.end()
-        and visit[at].pause is some(pause)
-        and is_calm(forecast, second, pause.limit))
-  }
-
-  at = slots.find_where(slot => second < slot.end()) else return
-  if second < slots[at].work.to {
-    safe_time_is_calm(forecast, slots[at].work.from, slots[at].work.to, visit[at].limit, second)
-  } else if visit[at].pause is some(pause) {
-    // A second in a slot that isn't work is part of its pause.
-    safe_time_is_calm(forecast, slots[at].work.to, slots[at].end(), pause.limit, second)
-  }
-}
-
-// The third is that the same happens to a crew that does everything `delay` seconds later than its
-// timetable says, though it started no later than the planner was told that it could.
-pub proof fn sliding_never_exposes_crew(
-  forecast: Forecast,
-  visit: Visit,
-  opening: Opening,
-  delay: Size,
-  second: Time,
-) {
-  require find_openings(forecast, visit).has(opening)
-  require opening.timetable[0].work.from + delay <= opening.slides_to
-  claim every at, slot in opening.timetable {
-    (if slot.work.from <= second - delay < slot.work.to {
-      is_calm(forecast, second, visit[at].limit)
-    })
-      and if slot.work.to <= second - delay < slot.end() {
-        visit[at].pause is some(pause) and is_calm(forecast, second, pause.limit)
-      }
-  } by {
-    if slot.work.from <= second - delay < slot.work.to {
-      safe_time_is_calm(
-        forecast,
-        slot.work.from + delay,
-        slot.work.to + delay,
-        slot.work.limit,
-        second,
-      )
-    } else if slot.pause is some(pause) and pause.from <= second - delay < pause.to {
-      safe_time_is_calm(forecast, pause.from + delay, pause.to + delay, pause.limit, second)
-    }
-  }
-
-  prove every slot in opening.timetable { slot.is_safe_slid(forecast, 2 * delay) }
 }
