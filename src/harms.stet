@@ -2,11 +2,12 @@
 // modules claim that they follow their rules, and these would fail if a rule itself were wrong.
 import ./forecast { Forecast, is_calm, safe_time_is_calm }
 import ./later { advise, work_time }
+import ./openings { Opening, find_openings, is_safe_slid }
 import ./plan { for_shifts }
 import ./roster { Shift }
 import ./search
 import ./times { Hours, Time }
-import ./timetable { Opening, Slot, find_openings, is_timetable }
+import ./timetable { Slot, is_timetable }
 import ./visit { Visit }
 
 // The harms of any plan, put without the terms that the search is proved against. The first is that
@@ -73,7 +74,7 @@ pub proof fn sliding_never_exposes_crew(
     }
   }
 
-  prove every slot in opening.timetable { slot.is_safe_slid(forecast, 2 * delay) }
+  prove every slot in opening.timetable { is_safe_slid(forecast, slot, 2 * delay) }
 }
 
 // Whether a timetable is safe by the whole forecast, and has the crew out only during `hours`.
@@ -127,7 +128,7 @@ pub proof fn every_slide_keeps_to_its_shift(
 
   timetable.timetables_in_shift(forecast, visit, opening.timetable, hours)
   prove every slot in opening.timetable {
-    slot.is_safe_slid(forecast.during(hours), 2 * (opening.slides_to - opening.starts.from))
+    is_safe_slid(forecast.during(hours), slot, 2 * (opening.slides_to - opening.starts.from))
   }
 }
 

@@ -1,10 +1,10 @@
 import ./helpers { every_ten, hours, step }
 import ./model
+import ./openings { Opening, find_openings }
 import ./visit { Pause }
 
 fn suggested(forecast: Forecast, visit: Visit) -> List<Verdict?> {
-  timetable.find_openings(forecast, visit)
-    .map(opening => advise(forecast, visit, opening.timetable)?.verdict)
+  find_openings(forecast, visit).map(opening => advise(forecast, visit, opening.timetable)?.verdict)
 }
 
 test "the start is later by all the pauses together" {
@@ -42,13 +42,11 @@ test "a step is never moved into wind that only a later step could work in" {
   expect suggested(every_ten([6, 6, 9, 6, 5, 5]), visit) == [:too_windy(0, 9)]
 }
 
-fn paused(opening: timetable.Opening) -> Int {
-  opening.timetable.sum(slot => slot.end() - slot.work.to)
-}
+fn paused(opening: Opening) -> Int { opening.timetable.sum(slot => slot.end() - slot.work.to) }
 
 test "the later starts match a model that adds up the pauses, and tries the result" (seed: u64) {
   for case in model.cases_with_shifts(seed) {
-    for opening in timetable.find_openings(case.forecast, case.visit) {
+    for opening in find_openings(case.forecast, case.visit) {
       found = advise(case.forecast, case.visit, opening.timetable)
       expect (found is none) == (paused(opening) == 0)
       advice = found else continue
@@ -68,7 +66,7 @@ test "the model's cases include pauses that can be saved, and pauses that can't"
   var outcomes = Set<Bool>()
   for seed in 0..50 {
     for case in model.cases(u64(seed)) {
-      for opening in timetable.find_openings(case.forecast, case.visit) {
+      for opening in find_openings(case.forecast, case.visit) {
         advice = advise(case.forecast, case.visit, opening.timetable) else continue
         outcomes.add(advice.verdict is :safe(_))
       }

@@ -1,17 +1,17 @@
 // Decides what the planner is told, either of the whole forecast or of one shift.
 import ./blockers { Blocker }
 import ./forecast { Forecast }
+import ./openings { Opening, find_openings }
 import ./overtime { Overtime, could_start }
 import ./roster { Shift }
 import ./search
 import ./times { Half }
-import ./timetable { Opening }
 import ./visit { Visit }
 
 pub type Plan = workable(List<Opening>) | blocked(Blocker)
 
 pub fn Plan.of(forecast: Forecast, visit: Visit) -> Plan {
-  openings = timetable.find_openings(forecast, visit)
+  openings = find_openings(forecast, visit)
   if not openings.is_empty() { return :workable(openings) }
 
   // The two searches agree, so a visit with no start always has a blocker.
@@ -29,8 +29,7 @@ pub fn for_shifts(forecast: Forecast, visit: Visit, shifts: [Shift]) -> List<Shi
   claim every at, planned in result {
     during = forecast.during(shifts[at].hours)
     match planned.plan {
-      :workable(openings) =>
-        not openings.is_empty() and openings == timetable.find_openings(during, visit)
+      :workable(openings) => not openings.is_empty() and openings == find_openings(during, visit)
       :blocked(blocker) => some(blocker) == blockers.find(during, visit)
     }
   }

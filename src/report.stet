@@ -4,10 +4,11 @@ import unicode
 import ./blockers { Blocker, Misfit, Mismatch, NearMiss, Obstacle }
 import ./later { Advice }
 import ./notation { Zone, duration_text, speed_text }
+import ./openings { Opening }
 import ./overtime { Overtime }
 import ./roster { Shift }
 import ./times { Span }
-import ./timetable { Opening, Period, Slot }
+import ./timetable { Period, Slot }
 import ./visit { Step }
 
 // The time that was searched.

@@ -1,8 +1,7 @@
-// Turns the search's results into what the planner is shown: each range of starts, with a sample
-// timetable and its tightest margin.
+// A timetable, its margins, and how to draw one up for a workable start.
 import ./forecast { Forecast, Speed }
 import ./search { are_starts }
-import ./times { Half, Hours, Span, Time, TimeSet, are_apart }
+import ./times { Half, Hours, Time, TimeSet }
 import ./visit { Step, Visit, can_finish }
 
 // A time of working or pausing, with the limit that applies and the highest reading that counts.
@@ -11,13 +10,29 @@ pub data Period { from: Time, to: Time, limit: Speed, peak: Speed } where 0 <= p
 // One step, and the pause that's taken after it.
 pub data Slot { work: Period, pause: Period? }
 
-// A range of workable starts. The timetable is for the first of them, and has a slot for each step.
-// It can slide to any start up to `slides_to`, with all its steps and pauses keeping their lengths.
-pub data Opening { starts: Span, timetable: List<Slot>, slides_to: Time }
-  where starts.from <= slides_to <= starts.to
-
 pub fn Slot.end(self) -> Time {
   if @pause is some(pause) { pause.to } else { @work.to }
+}
+
+pub fn Period.margin(self) -> Speed { @limit - @peak }
+
+fn Slot.margin(self) -> Speed {
+  if @pause is some(pause) { min(@work.margin(), pause.margin()) } else { @work.margin() }
+}
+
+pub fn tightest_margin(slots: [Slot]) -> Speed {
+  require not slots.is_empty()
+  claim every slot in slots {
+    slot.work.peak + result <= slot.work.limit
+      and if slot.pause is some(pause) { pause.peak + result <= pause.limit }
+  }
+
+  claim any slot in slots {
+    slot.work.peak + result == slot.work.limit
+      or (slot.pause is some(pause) and pause.peak + result == pause.limit)
+  }
+
+  slots.map(slot => slot.margin()).min() else panic("a timetable has a slot")
 }
 
 spec fn Slot.obeys(self, forecast: Forecast, step: Step) -> Bool {
@@ -155,154 +170,4 @@ pub fn timetable_from(
   }
 
   slots
-}
-
-// Whether the period is safe if it's moved later by `slide` half seconds.
-spec fn Period.is_safe_slid(self, forecast: Forecast, slide: Int) -> Bool {
-  forecast.is_safe(2 * @from + slide, 2 * @to + slide, @limit)
-}
-
-pub spec fn Slot.is_safe_slid(self, forecast: Forecast, slide: Int) -> Bool {
-  @work.is_safe_slid(forecast, slide)
-    and if @pause is some(pause) { pause.is_safe_slid(forecast, slide) }
-}
-
-// The slide, in half seconds, that takes the timetable to `slides_to`.
-spec fn Opening.last_slide(self) -> Int { 2 * @slides_to - 2 * @starts.from }
-
-// Whether the first `count` slots are safe all the way to `slides_to`.
-spec fn Opening.slides_safely(self, forecast: Forecast, count: Int) -> Bool {
-  every at, slot in @timetable {
-    every slide: Half {
-      if at < count and 0 <= slide <= @last_slide() { slot.is_safe_slid(forecast, slide) }
-    }
-  }
-}
-
-// Whether `slides_to` is the range's last start, or else a slot is unsafe half a second past it.
-spec fn Opening.slides_fully(self, forecast: Forecast) -> Bool {
-  @slides_to == @starts.to
-    or any slot in @timetable { not slot.is_safe_slid(forecast, @last_slide() + 1) }
-}
-
-// Returns how many seconds a period can slide before it leaves its window.
-fn Period.slack(self, forecast: Forecast, windows: [Span]) -> Int {
-  proved require @is_safe_slid(forecast, 0) and are_apart(windows)
-  proved require every from: Half, to: Half {
-    if from < to {
-      forecast.is_safe(from, to, @limit)
-        == any window in windows { window.holds(from) and window.holds(to) }
-    }
-  }
-
-  claim result >= 0 and not @is_safe_slid(forecast, 2 * result + 1)
-  claim every slide: Half {
-    if 0 <= slide <= 2 * result { @is_safe_slid(forecast, slide) }
-  }
-
-  windows[windows.partition_point(window => window.to < @to)].to - @to
-}
-
-// Brings each opening's `slides_to` back to what step number `at` and its pause allow. It takes all
-// the openings at once, so that the step's windows are only found once.
-fn limit_slides(forecast: Forecast, steps: [Step], at: Size, edit openings: [Opening]) {
-  proved require at < steps.size and every opening in openings {
-    is_timetable(forecast, steps, opening.timetable)
-      and opening.slides_safely(forecast, at)
-      and opening.slides_fully(forecast)
-  }
-
-  claim every opening in openings {
-    opening.slides_safely(forecast, at + 1) and opening.slides_fully(forecast)
-  }
-
-  claim every i, before in old openings {
-    openings[i].starts == before.starts and openings[i].timetable == before.timetable
-  }
-
-  step = steps[at]
-  work_windows = forecast.windows(step.limit)
-  pause_windows = if step.pause is some(pause) { forecast.windows(pause.limit) } else { [] }
-  for edit opening in openings {
-    slot = opening.timetable[at]
-    var slack = slot.work.slack(forecast, work_windows)
-    if slot.pause is some(pause) { slack = min(slack, pause.slack(forecast, pause_windows)) }
-    opening.slides_to = min(opening.slides_to, opening.starts.from + slack)
-  }
-}
-
-pub fn find_openings(forecast: Forecast, visit: Visit) -> List<Opening> {
-  claim terminates
-
-  // The ranges hold all the workable starts, and nothing else.
-  claim every start: Half {
-    (any opening in result { opening.starts.holds(start) }) == can_finish(forecast, visit, 0, start)
-  }
-
-  // They're in order and don't overlap.
-  claim every at in 1..result.size { result[at - 1].starts.to < result[at].starts.from }
-
-  // None is split in two, since a start just outside either end of a range doesn't work.
-  claim every opening in result {
-    not can_finish(forecast, visit, 0, 2 * opening.starts.from - 1)
-      and not can_finish(forecast, visit, 0, 2 * opening.starts.to + 1)
-  }
-
-  // Each sample timetable keeps to the rules, and has the true peak for each period.
-  claim every opening in result {
-    is_timetable(forecast, visit, opening.timetable)
-      and opening.timetable[0].work.from == opening.starts.from
-      and every slot in opening.timetable { slot.is_measured(forecast) }
-  }
-
-  // It pauses no longer than it has to.
-  claim every opening in result {
-    every at, slot in opening.timetable { slot.is_prompt(forecast, visit, at) }
-  }
-
-  // All its steps and pauses can slide as far as it says. If that's short of the range's end, they
-  // can go no further.
-  claim every opening in result {
-    opening.slides_safely(forecast, visit.size) and opening.slides_fully(forecast)
-  }
-
-  starts = search.starts_by_step(forecast, visit)
-  if starts[0].spans.is_empty() { return [] }  // This saves finding each step's windows again.
-
-  var openings = starts[0].spans.map(span => {
-    timetable = timetable_from(forecast, visit, starts, span.from)
-    Opening { starts: span, timetable, slides_to: span.to }
-  })
-
-  for at in 0..visit.size {
-    // Each slide is safe for the steps so far, and is no shorter than it has to be.
-    invariant every opening in openings {
-      opening.slides_safely(forecast, at) and opening.slides_fully(forecast)
-    }
-
-    limit_slides(forecast, visit, at, edit openings)
-  }
-
-  openings
-}
-
-pub fn Period.margin(self) -> Speed { @limit - @peak }
-
-fn Slot.margin(self) -> Speed {
-  if @pause is some(pause) { min(@work.margin(), pause.margin()) } else { @work.margin() }
-}
-
-pub fn tightest_margin(slots: [Slot]) -> Speed {
-  require not slots.is_empty()
-  claim every slot in slots {
-    slot.work.peak + result <= slot.work.limit
-      and if slot.pause is some(pause) { pause.peak + result <= pause.limit }
-  }
-
-  claim any slot in slots {
-    slot.work.peak + result == slot.work.limit
-      or (slot.pause is some(pause) and pause.peak + result == pause.limit)
-  }
-
-  slots.map(slot => slot.margin()).min() else panic("a timetable has a slot")
 }
