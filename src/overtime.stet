@@ -6,7 +6,12 @@ import ./timetable { Slot, is_timetable }
 import ./visit { Step, Visit, can_finish, is_workable }
 
 // The crew starts in its shift, and finishes `length` seconds after the shift ends.
-pub data Overtime { start: Time, finish: Time, length: Int, timetable: List<Slot> } where length > 0
+pub data Overtime { timetable: List<Slot>, length: Int }
+  where not timetable.is_empty() and length > 0
+
+pub fn Overtime.start(self) -> Time { @timetable[0].work.from }
+
+pub fn Overtime.finish(self) -> Time { @timetable[@timetable.size - 1].work.to }
 
 // Whether `start`, in half seconds, is in the shift and would work with no roster.
 pub spec fn could_start(forecast: Forecast, steps: [Step], hours: Hours, start: Int) -> Bool {
@@ -16,15 +21,15 @@ pub spec fn could_start(forecast: Forecast, steps: [Step], hours: Hours, start: 
 // It's for the earliest start that could work. If the shift ran on for that long, the visit would
 // fit in it from that start, and if it ended any sooner, the visit wouldn't fit from any.
 pub spec fn Overtime.is_right(self, forecast: Forecast, steps: [Step], hours: Hours) -> Bool {
-  @finish == hours.to + @length
-    and could_start(forecast, steps, hours, 2 * @start)
+  @finish() == hours.to + @length
+    and could_start(forecast, steps, hours, 2 * @start())
     and (every other: Half {
-      if could_start(forecast, steps, hours, other) { 2 * @start <= other }
+      if could_start(forecast, steps, hours, other) { 2 * @start() <= other }
     })
     and every longer: Hours {
       if longer.from == hours.from {
-        if longer.to >= @finish {
-          can_finish(forecast.during(longer), steps, 0, 2 * @start)
+        if longer.to >= @finish() {
+          can_finish(forecast.during(longer), steps, 0, 2 * @start())
         } else {
           not is_workable(forecast.during(longer), steps)
         }
@@ -32,12 +37,10 @@ pub spec fn Overtime.is_right(self, forecast: Forecast, steps: [Step], hours: Ho
     }
 }
 
-// The timetable is safe with no roster, and starts and finishes when the quote says. It has the
-// true peak for each period, and pauses no longer than it has to.
+// The timetable is safe with no roster. It has the true peak for each period, and pauses no longer
+// than it has to.
 pub spec fn Overtime.has_right_timetable(self, forecast: Forecast, steps: [Step]) -> Bool {
   is_timetable(forecast, steps, @timetable)
-    and @timetable[0].work.from == @start
-    and @timetable[@timetable.size - 1].work.to == @finish
     and (every slot in @timetable { slot.is_measured(forecast) })
     and every at, slot in @timetable { slot.is_prompt(forecast, steps, at) }
 }
@@ -79,7 +82,7 @@ pub fn find(forecast: Forecast, visit: Visit, starts: [TimeSet], hours: Hours) -
     never_overtaken(forecast, visit, slots, longer, 0, other)
   }
 
-  Overtime { start, finish, length: finish - hours.to, timetable: slots }
+  Overtime { timetable: slots, length: finish - hours.to }
 }
 
 proof fn works_with_no_roster(

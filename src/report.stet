@@ -196,6 +196,6 @@ pub fn overtime_text(zone: Zone, steps: [Step], overtime: Overtime) -> Text {
   proved require overtime.timetable.size == steps.size > 0
 
   "\nWith {duration_text(overtime.length)} of overtime, the crew could start at "
-    + "{zone.time_text(overtime.start)} and finish at {zone.time_text(overtime.finish)}.\n"
+    + "{zone.time_text(overtime.start())} and finish at {zone.time_text(overtime.finish())}.\n"
     + timetable_text(zone, "Overtime timetable", steps, overtime.timetable)
 }
