@@ -311,6 +311,14 @@ fn first_mismatch(forecast: Forecast, steps: Visit) -> Mismatch? {
 
 pub type Blocker = too_few_samples | uncovered_shift | misfits(List<Misfit>) | mismatch(Mismatch)
 
+pub spec fn Blocker.names_steps_of(self, steps: [Step]) -> Bool {
+  match self {
+    :too_few_samples | :uncovered_shift => true
+    :misfits(misfits) => every found in misfits { found.at < steps.size }
+    :mismatch(found) => 1 <= found.at < steps.size
+  }
+}
+
 // Returns none if nothing blocks the visit.
 pub fn find(forecast: Forecast, visit: Visit) -> Blocker? {
   claim terminates

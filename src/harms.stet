@@ -3,7 +3,7 @@
 import ./forecast { Forecast, is_calm, safe_time_is_calm }
 import ./later { advise, work_time }
 import ./openings { Opening, find_openings, is_safe_slid }
-import ./plan { for_shifts }
+import ./plan { RosterPlan }
 import ./roster { Shift }
 import ./search
 import ./times { Hours, Time }
@@ -143,8 +143,8 @@ pub proof fn no_start_in_a_shift_is_missed(
 ) {
   require forecast.shift is none and at < shifts.size
   require is_inside(forecast, visit, slots, shifts[at].hours)
-  claim if for_shifts(forecast, visit, shifts) returns plans {
-    plans[at].plan is :workable(openings)
+  claim if RosterPlan.of(forecast, visit, shifts) returns roster {
+    roster.shifts[at].plan.outcome is :workable(openings)
       and any opening in openings { opening.starts.holds(2 * slots[0].work.from) }
   }
 

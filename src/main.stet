@@ -7,16 +7,10 @@ import cli
 import csv
 import io
 import system
-import ./forecast { Forecast }
 import ./input
-import ./later
-import ./notation { Zone }
-import ./plan { Plan }
-import ./report { Scope }
-import ./roster { Roster }
+import ./plan { Plan, RosterPlan }
+import ./report
 import ./times { Seconds }
-import ./timetable { Slot }
-import ./visit { Visit }
 
 // Finds the times when every step of a turbine visit can be done within its wind limit.
 data Options {
@@ -51,62 +45,6 @@ fn read_file<T: Owned>(
   }
 }
 
-// What --suggest-later adds under a timetable.
-fn suggestion(zone: Zone, forecast: Forecast, visit: Visit, slots: [Slot]) -> Text {
-  proved require timetable.is_timetable(forecast, visit, slots)
-
-  advice = later.advise(forecast, visit, slots) else return ""
-  report.advice_text(zone, visit, advice)
-}
-
-// `forecast` is the one that the plan was made from, with its shift if it has one.
-fn print_plan(
-  zone: Zone,
-  forecast: Forecast,
-  visit: Visit,
-  plan: Plan,
-  suggests_later: Bool,
-  print: fn([u8]) fails io.Error,
-) {
-  match plan {
-    :workable(openings) => {
-      print(report.heading(openings.size))
-      for opening in openings {
-        print(report.opening_text(zone, visit, opening))
-        if suggests_later { print(suggestion(zone, forecast, visit, opening.timetable)) }
-      }
-    }
-    :blocked(blocker) => {
-      scope: Scope = if forecast.shift is none { :forecast } else { :shift }
-      print(report.blocker_text(zone, scope, visit, blocker))
-    }
-  }
-}
-
-// Returns whether any shift has a workable start.
-fn report_shifts(forecast: Forecast, visit: Visit, shifts: Roster, suggests_later: Bool) -> Bool {
-  proved require forecast.shift is none
-
-  plans = plan.for_shifts(forecast, visit, shifts)
-  workable_count = plans.count(planned => planned.plan is :workable(_))
-  io.with_stdout(print => {
-    print(report.roster_heading(workable_count, shifts.size))
-    for at, shift in shifts {
-      zone = Zone.fixed(shift.from_offset)
-      print(report.shift_heading(zone, shift))
-      print_plan(zone, forecast.during(shift.hours), visit, plans[at].plan, suggests_later, print)
-      if plans[at].overtime is some(overtime) {
-        print(report.overtime_text(zone, visit, overtime))
-
-        // Overtime runs past the shift, so its later start is judged by the whole forecast.
-        if suggests_later { print(suggestion(zone, forecast, visit, overtime.timetable)) }
-      }
-    }
-  })
-
-  workable_count > 0
-}
-
 // Returns whether there's a workable start.
 fn run(options: Options) -> Bool {
   // Samples fall on whole seconds, so dropping a fraction of one can't change the answer.
@@ -115,12 +53,14 @@ fn run(options: Options) -> Bool {
   visit = read_file(options.visit, bytes => input.read_visit(bytes))
   if options.shifts is some(file) {
     shifts = read_file(file, bytes => input.read_roster(bytes))
-    return report_shifts(forecast, visit, shifts, options.suggest_later)
+    roster = RosterPlan.of(forecast, visit, shifts)
+    io.with_stdout(print => report.print_roster(roster, options.suggest_later, print))
+    return roster.workable_count() > 0
   }
 
   plan = Plan.of(forecast, visit)
-  io.with_stdout(print => print_plan(zone, forecast, visit, plan, options.suggest_later, print))
-  plan is :workable(_)
+  io.with_stdout(print => report.print_plan(plan, zone, options.suggest_later, print))
+  plan.is_workable()
 }
 
 fn main() -> u8 {

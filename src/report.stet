@@ -1,18 +1,57 @@
-// Puts the results into words.
+// Lays out the report, and puts a plan into words.
+import io
 import printf
 import unicode
 import ./blockers { Blocker, Misfit, Mismatch, NearMiss, Obstacle }
-import ./later { Advice }
+import ./forecast { Forecast }
+import ./later
 import ./notation { Zone, duration_text, speed_text }
 import ./openings { Opening }
 import ./overtime { Overtime }
+import ./plan { Plan, RosterPlan }
 import ./roster { Shift }
 import ./times { Span }
 import ./timetable { Period, Slot }
-import ./visit { Step }
+import ./visit { Step, Visit }
 
 // The time that was searched.
-pub type Scope = forecast | shift
+type Scope = forecast | shift
+
+pub fn print_plan(plan: Plan, zone: Zone, suggests_later: Bool, print: fn([u8]) fails io.Error) {
+  match plan.outcome {
+    :workable(openings) => {
+      print(heading(openings.size))
+      for opening in openings {
+        print(opening_text(zone, plan.visit, opening))
+        if suggests_later {
+          print(advice_text(zone, plan.forecast, plan.visit, opening.timetable))
+        }
+      }
+    }
+    :blocked(blocker) => {
+      scope: Scope = if plan.forecast.shift is none { :forecast } else { :shift }
+      print(blocker_text(zone, scope, plan.visit, blocker))
+    }
+  }
+}
+
+pub fn print_roster(roster: RosterPlan, suggests_later: Bool, print: fn([u8]) fails io.Error) {
+  print(roster_heading(roster.workable_count(), roster.shifts.size))
+  for planned in roster.shifts {
+    zone = Zone.fixed(planned.shift.from_offset)
+    print(shift_heading(zone, planned.shift))
+    print_plan(planned.plan, zone, suggests_later, print)
+    if planned.overtime is some(overtime) {
+      visit = planned.plan.visit
+      print(overtime_text(zone, visit, overtime))
+
+      // Overtime runs past the shift, so its later start is judged by the whole forecast.
+      if suggests_later {
+        print(advice_text(zone, roster.forecast, visit, overtime.timetable))
+      }
+    }
+  }
+}
 
 fn name_of(step: Step) -> Text { printf.replace_control_chars(step.name) }
 
@@ -40,7 +79,7 @@ fn timetable_text(zone: Zone, title: Str, steps: [Step], slots: [Slot]) -> Text 
     + unicode.format_table(rows, [:left, :left, :left, :right, :right, :right])
 }
 
-pub fn heading(range_count: Size) -> Text {
+fn heading(range_count: Size) -> Text {
   "{range_count.with_noun("range", "ranges")} of workable start times.\n"
 }
 
@@ -50,7 +89,7 @@ fn slide_warning(zone: Zone, opening: Opening) -> Text {
     + "A later start may need different pauses.\n"
 }
 
-pub fn opening_text(zone: Zone, steps: [Step], opening: Opening) -> Text {
+fn opening_text(zone: Zone, steps: [Step], opening: Opening) -> Text {
   proved require opening.timetable.size == steps.size > 0
 
   first = zone.time_text(opening.starts.from)
@@ -61,9 +100,11 @@ pub fn opening_text(zone: Zone, steps: [Step], opening: Opening) -> Text {
     + slide_warning(zone, opening)
 }
 
-pub fn advice_text(zone: Zone, steps: [Step], advice: Advice) -> Text {
-  proved require if advice.verdict is :too_windy(at, _) { at < steps.size }
+// What --suggest-later adds under a timetable.
+fn advice_text(zone: Zone, forecast: Forecast, steps: Visit, slots: [Slot]) -> Text {
+  proved require timetable.is_timetable(forecast, steps, slots)
 
+  advice = later.advise(forecast, steps, slots) else return ""
   delay = duration_text(advice.delay)
   match advice.verdict {
     :safe(start) => "To finish at the same time with no pauses, start {delay} later, "
@@ -161,12 +202,8 @@ fn mismatch_text(zone: Zone, steps: [Step], mismatch: Mismatch) -> Text {
   text
 }
 
-pub fn blocker_text(zone: Zone, scope: Scope, steps: [Step], blocker: Blocker) -> Text {
-  proved require match blocker {
-    :too_few_samples | :uncovered_shift => true
-    :misfits(misfits) => every misfit in misfits { misfit.at < steps.size }
-    :mismatch(mismatch) => 1 <= mismatch.at < steps.size
-  }
+fn blocker_text(zone: Zone, scope: Scope, steps: [Step], blocker: Blocker) -> Text {
+  proved require blocker.names_steps_of(steps)
 
   "No workable start times.\n" + match blocker {
     :too_few_samples => "\nThe forecast has fewer than two samples, so it covers no time.\n"
@@ -176,7 +213,7 @@ pub fn blocker_text(zone: Zone, scope: Scope, steps: [Step], blocker: Blocker) -
   }
 }
 
-pub fn roster_heading(workable_count: Size, shift_count: Size) -> Text {
+fn roster_heading(workable_count: Size, shift_count: Size) -> Text {
   "Workable shifts: {workable_count} of {shift_count}.\n"
 }
 
@@ -187,12 +224,12 @@ fn clock_warning(shift: Shift) -> Text {
     + "Its other times are on the clock that it begins with.\n"
 }
 
-pub fn shift_heading(zone: Zone, shift: Shift) -> Text {
+fn shift_heading(zone: Zone, shift: Shift) -> Text {
   "\n== {printf.replace_control_chars(shift.name)}, {span_text(zone, shift.hours)} ==\n"
     + clock_warning(shift)
 }
 
-pub fn overtime_text(zone: Zone, steps: [Step], overtime: Overtime) -> Text {
+fn overtime_text(zone: Zone, steps: [Step], overtime: Overtime) -> Text {
   proved require overtime.timetable.size == steps.size > 0
 
   "\nWith {duration_text(overtime.length)} of overtime, the crew could start at "
