@@ -1,3 +1,4 @@
+import csv
 import random
 import ./helpers { hours }
 
@@ -223,7 +224,7 @@ test "no column that's read can be named twice" {
     ..,
   }
 
-  visit = "{visit_columns.join(",")},{each(visit_columns)}\nclimb,45m,12,15,2h,1"
+  visit = "{visit_columns.all().join(",")},{each(visit_columns.all())}\nclimb,45m,12,15,2h,1"
   expect read_visit(visit) fails csv.ParseError { kind: :duplicate_column, .. }
 }
 
@@ -287,7 +288,7 @@ test "a roster needs a shift" {
 }
 
 test "a roster can't repeat a column, or have a cell too many" {
-  expect read_roster("shift,from,to,{each(roster_columns)}\n") fails csv.ParseError {
+  expect read_roster("shift,from,to,{each(roster_columns.all())}\n") fails csv.ParseError {
     kind: :duplicate_column,
     ..,
   }

@@ -10,6 +10,7 @@ import system
 import ./input
 import ./plan { Plan, RosterPlan }
 import ./report
+import ./sheet
 import ./times { Seconds }
 
 // Finds the times when every step of a turbine visit can be done within its wind limit.
@@ -31,14 +32,14 @@ data BadInput { message: Text }
 
 fn read_file<T: Owned>(
   file: cli.File,
-  parse: fn([u8]) -> T fails input.Mistake | input.NotUtf8 | csv.ParseError,
+  parse: fn([u8]) -> T fails sheet.Mistake | sheet.NotUtf8 | csv.ParseError,
 ) -> T {
   contents = io.read(file.path()) catch e { fail BadInput { message: e.unquoted() } }
   parse(contents) catch e {
     (line, problem) = match e {
-      input.Mistake(mistake) => (mistake.line, mistake.message)
+      sheet.Mistake(mistake) => (mistake.line, mistake.message)
       csv.ParseError(error) => (error.line, "{error.kind.message()}")
-      input.NotUtf8(_) => fail BadInput { message: io.error(file.path(), :not_utf8).unquoted() }
+      sheet.NotUtf8(_) => fail BadInput { message: io.error(file.path(), :not_utf8).unquoted() }
     }
 
     fail BadInput { message: "{file.text()}: line {line}: {problem}" }
