@@ -1,5 +1,6 @@
 import csv
 import random
+import ./grid { Grid }
 import ./helpers { hours }
 
 const forecast_file: Str = """
@@ -74,11 +75,7 @@ test "a missing reading may be spelled in several ways, and is never taken for c
 }
 
 fn with_cell(file: Str, line: Int, column: Int, text: Str) -> Text {
-  var lines: List<Text> = file.lines().map(row => "{row}")
-  var cells: List<Text> = lines[line - 1].split(',').map(before => "{before}")
-  cells[column] = text
-  lines[line - 1] = cells.join(",")
-  lines.join("\n") + "\n"
+  Grid.of(file).with_cell(line - 1, column, text).text()
 }
 
 test "nonsense is refused in every cell that holds a number or a time" {
@@ -95,30 +92,19 @@ test "nonsense is refused in every cell that holds a number or a time" {
   }
 }
 
-// Every way to put a stray quote in a row: before a cell's text, after it, or in its place.
-fn with_stray_quote(row: Str) -> List<Text> {
-  cells: List<Text> = row.split(',').map(cell_text => "{cell_text}")
-  var rows = List<Text>()
-  for at, text in cells {
-    for marked in ["\"{text}", "{text}\"", "\""] {
-      rows.push((cells[..at] + [marked] + cells[at + 1..]).join(","))
-    }
-  }
-
-  rows
-}
+// Every way to put a stray quote in a cell: before its text, after it, or in its place.
+fn with_stray_quote(text: Str) -> List<Text> { ["\"{text}", "{text}\"", "\""] }
 
 // Every way to put a stray quote in each of two lines.
 fn with_stray_quotes(lines: [Str], line_end: Str) -> List<Text> {
+  grid = Grid.of(lines.join("\n"))
   var files = List<Text>()
-  for second in 0..lines.size {
-    for first in 0..second {
-      for opened in with_stray_quote(lines[first]) {
-        for closed in with_stray_quote(lines[second]) {
-          var marked: List<Text> = lines.map(line => "{line}")
-          marked[first] = opened
-          marked[second] = closed
-          files.push(marked.join(line_end))
+  for (first_row, first_column, first_text) in grid.cells() {
+    for (row, column, text) in grid.cells().filter(cell => cell.0 > first_row) {
+      for opened in with_stray_quote(first_text) {
+        for closed in with_stray_quote(text) {
+          marked = grid.with_cell(first_row, first_column, opened).with_cell(row, column, closed)
+          files.push(marked.lines().join(line_end))
         }
       }
     }
@@ -311,23 +297,23 @@ test "wherever stray quotes are, a roster is refused, and never loses a shift" {
 // Writes a file with a few slips, each a stray quote, a mistyped cell or a line that ends in a CR.
 // Many are in one column, since two quotes there leave the count of cells as it was.
 fn with_slips(edit rng: random.Rng, lines: [Str]) -> Text {
-  var rows: List<List<Text>> = lines.map(line => line.split(',').map(text => "{text}"))
+  var grid = Grid.of(lines.join("\n"))
   var ends: List<Str> = List.filled(lines.size, if rng.below(2) == 0 { "\n" } else { "\r\n" })
-  ditto_column = rng.below(rows[0].size)
+  width = grid.rows[0].size
+  ditto_column = rng.below(width)
   for _ in 0..2 + rng.below(4) {
-    line = rng.below(rows.size)
-    column = if rng.below(2) == 0 { ditto_column } else { rng.below(rows[line].size) }
-    text = rows[line][column]
+    row = rng.below(lines.size)
+    column = if rng.below(2) == 0 { ditto_column } else { rng.below(width) }
+    edit cell = grid.rows[row][column]
     match rng.below(5) {
-      0 => rows[line][column] = "\""
-      1 => rows[line][column] = "\"{text}"
-      2 => rows[line][column] = "{text}\""
-      3 => rows[line][column] = "{text}?"
-      else => ends[line] = "\r"
+      0..=2 => cell = with_stray_quote(cell)[rng.below(3)]
+      3 => cell += "?"
+      else => ends[row] = "\r"
     }
   }
 
-  List.filled_by(rows.size, at => rows[at].join(",") + ends[at]).join("")
+  rows = grid.lines()
+  List.filled_by(rows.size, at => rows[at] + ends[at]).join("")
 }
 
 // `lines` is a header and its rows, and `count_rows` reads a file.

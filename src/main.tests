@@ -1,6 +1,7 @@
 // These tests run the real main on a simulated machine.
 import random
 import server/scenarios { CommandResult, run_command, start_command, write_file }
+import ./grid { Grid }
 import ./model
 import ./model_text
 
@@ -1642,14 +1643,10 @@ test "a line break in quotes is refused in every cell of every file" with scenar
   line_break = each("\n", "\r", "\r\n")
   with_tool(() => {
     write_file("shifts", day_shift)
-    lines: List<Text> = contents.lines().map(line => "{line}\n")
-    for at, line in contents.lines() {
-      cells: List<Text> = line.split(',').map(text => "{text}")
-      for column, text in cells {
-        row = (cells[..column] + ["\"{text}{line_break}\""] + cells[column + 1..]).join(",")
-        write_file(file, (lines[..at] + ["{row}\n"] + lines[at + 1..]).join(""))
-        expect run_command("forecast visit --shifts shifts") == runs_on(file, at + 1)
-      }
+    grid = Grid.of(contents)
+    for (row, column, text) in grid.cells() {
+      write_file(file, grid.with_cell(row, column, "\"{text}{line_break}\"").text())
+      expect run_command("forecast visit --shifts shifts") == runs_on(file, row + 1)
     }
   })
 }
