@@ -1,6 +1,6 @@
 // These tests run the real main on a simulated machine.
 import random
-import server/scenarios { CommandResult, run_command, start_command, write_file }
+import server/scenarios { CommandResult, run_command, start_command }
 import ./grid { Grid }
 import ./model
 import ./model_text
@@ -22,9 +22,21 @@ const visit_file: Str = """
   lift,1h,8,,
   """
 
-fn with_tool(scene: fn()) {
-  files = [("forecast", forecast_file), ("visit", visit_file)]
-  scenarios.run(main, autostart: false, files: files.map(x => (x.0, x.1.bytes)), scene)
+const day_shift: Str = "shift,from,to\nday,2027-01-07T05:00:00Z,2027-01-07T09:00:00Z\n"
+
+// Runs the command once, on a new machine that has files called forecast, visit and shifts. Each of
+// `files` is a name and its contents, which may replace one of those.
+fn run_tool(
+  arguments: Str,
+  forecast: [u8] = forecast_file,
+  visit: [u8] = visit_file,
+  shifts: [u8] = day_shift,
+  files: [(Str, [u8])] = [],
+) -> CommandResult {
+  usual: [(Str, [u8])] = [("forecast", forecast), ("visit", visit), ("shifts", shifts)]
+  var result = CommandResult {}
+  scenarios.run(main, autostart: false, files: usual + files, () => result = run_command(arguments))
+  result
 }
 
 fn refusal(message: Str) -> CommandResult {
@@ -44,7 +56,7 @@ test "a range that's between samples, and only works by pausing" with scenarios 
     Don't slide this timetable past a start of 2027-01-07T06:05:00+01:00. A later start may need different pauses.
 
     """
-  with_tool(() => expect run_command("forecast visit") == CommandResult { stdout: expected })
+  expect run_tool("forecast visit") == CommandResult { stdout: expected }
 }
 
 test "several ranges are printed in order, each with its own timetable" with scenarios {
@@ -89,18 +101,7 @@ test "several ranges are printed in order, each with its own timetable" with sce
       lift   2027-03-28T05:45:00+02:00  2027-03-28T06:45:00+02:00     8      8       0
 
     """
-  with_tool(() => {
-    write_file("forecast", forecast)
-    expect run_command("forecast visit") == CommandResult { stdout: expected }
-  })
-}
-
-fn expect_report(forecast: Str, visit: Str, expected: Str) {
-  with_tool(() => {
-    write_file("forecast", forecast)
-    write_file("visit", visit)
-    expect run_command("forecast visit") == CommandResult { stdout: expected }
-  })
+  expect run_tool("forecast visit", forecast) == CommandResult { stdout: expected }
 }
 
 test "only a timetable that can't slide through its range gets a warning" with scenarios {
@@ -158,7 +159,7 @@ test "only a timetable that can't slide through its range gets a warning" with s
       descend  2027-01-07T18:15:00Z  2027-01-07T18:45:00Z   6.6     12     5.4
 
     """
-  expect_report(forecast, visit, expected)
+  expect run_tool("forecast visit", forecast, visit) == CommandResult { stdout: expected }
 }
 
 test "a timetable with no pause may need a warning, which names its first stop" with scenarios {
@@ -189,7 +190,7 @@ test "a timetable with no pause may need a warning, which names its first stop" 
     Don't slide this timetable past a start of 2027-01-07T06:20:00+01:00. A later start may need different pauses.
 
     """
-  expect_report(forecast, visit, expected)
+  expect run_tool("forecast visit", forecast, visit) == CommandResult { stdout: expected }
 }
 
 test "if a timetable can't slide at all, its warning names the first start" with scenarios {
@@ -219,7 +220,7 @@ test "if a timetable can't slide at all, its warning names the first start" with
     Don't slide this timetable past a start of 2027-01-07T06:00:00Z. A later start may need different pauses.
 
     """
-  expect_report(forecast, visit, expected)
+  expect run_tool("forecast visit", forecast, visit) == CommandResult { stdout: expected }
 }
 
 test "a timetable that slides through its range, pause and all, gets no warning" with scenarios {
@@ -250,7 +251,7 @@ test "a timetable that slides through its range, pause and all, gets no warning"
       lift     2027-01-07T09:00:00Z  2027-01-07T10:00:00Z     7      8       1
 
     """
-  expect_report(forecast, visit, expected)
+  expect run_tool("forecast visit", forecast, visit) == CommandResult { stdout: expected }
 }
 
 test "a pause may be what stops a slide" with scenarios {
@@ -285,17 +286,25 @@ test "a pause may be what stops a slide" with scenarios {
     Don't slide this timetable past a start of 2027-01-07T06:10:00Z. A later start may need different pauses.
 
     """
-  expect_report(forecast, visit, expected)
+  expect run_tool("forecast visit", forecast, visit) == CommandResult { stdout: expected }
 }
 
 fn single_spaced(text: Str) -> Text {
   text.lines().map(line => "{line.words().list().join(" ")}\n").join("")
 }
 
-// Runs a command without --suggest-later and then with it, and expects that to only add lines.
-fn run_both_ways(command: Str) -> (CommandResult, CommandResult) {
-  plain = run_command(command)
-  suggesting = run_command("{command} --suggest-later")
+// Runs a case without --suggest-later and then with it, and expects that to only add lines.
+fn run_both_ways(
+  command: Str,
+  case: model.Case,
+  shifts: [model_text.Shift] = [],
+) -> (CommandResult, CommandResult) {
+  forecast = model_text.forecast_file(case)
+  visit = model_text.visit_file(case)
+  roster = model_text.roster_file(shifts)
+  arguments = "{command} --max-gap {case.forecast.max_gap}s"
+  plain = run_tool(arguments, forecast, visit, roster)
+  suggesting = run_tool("{arguments} --suggest-later", forecast, visit, roster)
   rest = suggesting.stdout.split('\n').filter(line => {
     not line.starts_with("To finish at ") and not line.starts_with("Don't start ")
   })
@@ -305,39 +314,32 @@ fn run_both_ways(command: Str) -> (CommandResult, CommandResult) {
 }
 
 test "the whole report matches the slow model's" (seed: u64) with scenarios {
-  with_tool(() => {
-    for case in model.cases(seed) {
-      write_file("forecast", model_text.forecast_file(case))
-      write_file("visit", model_text.visit_file(case))
-      (result, suggesting) = run_both_ways("forecast visit --max-gap {case.forecast.max_gap}s")
-      if model_text.report(case, suggests_later: false) is some(expected) {
-        expect result.exit_code == 0
-        expect single_spaced(result.stdout) == expected
-        expect single_spaced(suggesting.stdout) == model_text.report(case, suggests_later: true)
-      } else {
-        expect result.exit_code == 1
-        expect result.stdout.starts_with("No workable start times.\n")
-        expect result.stdout.contains(", is blocked.") == (case.forecast.samples.size >= 2)
-      }
+  for case in model.cases(seed) {
+    (result, suggesting) = run_both_ways("forecast visit", case)
+    if model_text.report(case, suggests_later: false) is some(expected) {
+      expect result.exit_code == 0
+      expect single_spaced(result.stdout) == expected
+      expect single_spaced(suggesting.stdout) == model_text.report(case, suggests_later: true)
+    } else {
+      expect result.exit_code == 1
+      expect result.stdout.starts_with("No workable start times.\n")
+      expect result.stdout.contains(", is blocked.") == (case.forecast.samples.size >= 2)
     }
-  })
+  }
 }
 
 test "a range may be a single instant" with scenarios {
-  with_tool(() => {
-    write_file("visit", visit_file.replace("2h10m", "2h"))
-    expect run_command("forecast visit").stdout.contains("at exactly 2027-01-07T06:15:00+01:00.")
-  })
+  visit = visit_file.replace("2h10m", "2h")
+  expect run_tool("forecast visit", visit: visit).stdout
+    .contains("at exactly 2027-01-07T06:15:00+01:00.")
 }
 
 test "a gap may be as long as --max-gap, which is an hour unless it's given" with scenarios {
-  with_tool(() => {
-    expect run_command("forecast visit --max-gap 59m59s").exit_code == 1
-    write_file("forecast", forecast_file.replace("T10:00:00", "T10:00:01"))
-    expect run_command("forecast visit").exit_code == 1
-    expect run_command("forecast visit --max-gap 1h0.9s").exit_code == 1
-    expect run_command("forecast visit --max-gap 1h1s").exit_code == 0
-  })
+  expect run_tool("forecast visit --max-gap 59m59s").exit_code == 1
+  forecast = forecast_file.replace("T10:00:00", "T10:00:01")
+  expect run_tool("forecast visit", forecast).exit_code == 1
+  expect run_tool("forecast visit --max-gap 1h0.9s", forecast).exit_code == 1
+  expect run_tool("forecast visit --max-gap 1h1s", forecast).exit_code == 0
 }
 
 fn blocked(explanation: Str) -> CommandResult {
@@ -357,11 +359,9 @@ test "every step that fits nowhere is named, with what's in its way" with scenar
       It loses 2h of the forecast to high wind.
       It loses 2h of the forecast to missing readings.
     """
-  with_tool(() => {
-    write_file("forecast", forecast_file.replace("10.5", ""))
-    write_file("visit", visit_file.replace(",12,", ",7,").replace("1h,", "1h1s,"))
-    expect run_command("forecast visit") == blocked(expected)
-  })
+  forecast = forecast_file.replace("10.5", "")
+  visit = visit_file.replace(",12,", ",7,").replace("1h,", "1h1s,")
+  expect run_tool("forecast visit", forecast, visit) == blocked(expected)
 }
 
 test "a later step that fits nowhere is named alone, with even a second's loss" with scenarios {
@@ -380,37 +380,30 @@ test "a later step that fits nowhere is named alone, with even a second's loss" 
       It loses 1s of the forecast to high wind.
       It loses 2h of the forecast to overlong gaps (see --max-gap).
     """
-  with_tool(() => {
-    write_file("forecast", forecast)
-    write_file("visit", "step,duration,wind_limit\nclimb,9m,12\nrig,9m,11\nlift,2h,8\ndown,9m,12\n")
-    expect run_command("forecast visit") == blocked(expected)
-  })
+  visit = "step,duration,wind_limit\nclimb,9m,12\nrig,9m,11\nlift,2h,8\ndown,9m,12\n"
+  expect run_tool("forecast visit", forecast, visit) == blocked(expected)
 }
 
 test "a forecast that's too sparse or too short is blamed for it" with scenarios {
-  with_tool(() => {
-    expect run_command("forecast visit --max-gap 30m").stdout
-      .contains("It loses 5h of the forecast to overlong gaps (see --max-gap).")
+  expect run_tool("forecast visit --max-gap 30m").stdout
+    .contains("It loses 5h of the forecast to overlong gaps (see --max-gap).")
 
-    write_file("visit", "step,duration,wind_limit\nrepair,6h,20\n")
-    expect run_command("forecast visit").stdout
-      .contains("ended by the end of the forecast at 2027-01-07T11:00:00+01:00.")
+  visit = "step,duration,wind_limit\nrepair,6h,20\n"
+  expect run_tool("forecast visit", visit: visit).stdout
+    .contains("ended by the end of the forecast at 2027-01-07T11:00:00+01:00.")
 
-    write_file("forecast", each("time,wind\n", "time,wind\n2027-01-07T06:00:00Z,1\n"))
-    expect run_command("forecast visit")
-      == blocked("The forecast has fewer than two samples, so it covers no time.")
-  })
+  forecast = each("time,wind\n", "time,wind\n2027-01-07T06:00:00Z,1\n")
+  expect run_tool("forecast visit", forecast, visit)
+    == blocked("The forecast has fewer than two samples, so it covers no time.")
 }
 
 test "a window may be ended by a missing reading or a gap" with scenarios {
   (from, to, obstacle) =
     each((",9", ",", "a missing reading in the stretch"), ("T11:00", "T11:01", "an overlong gap"))
-  with_tool(() => {
-    write_file("forecast", forecast_file.replace(from, to))
-    write_file("visit", visit_file.replace("1h,", "2h,"))
-    expect run_command("forecast visit").stdout
-      .contains("ended by {obstacle} from 2027-01-07T10:00:00+01:00 to ")
-  })
+  forecast = forecast_file.replace(from, to)
+  visit = visit_file.replace("1h,", "2h,")
+  expect run_tool("forecast visit", forecast, visit).stdout
+    .contains("ended by {obstacle} from 2027-01-07T10:00:00+01:00 to ")
 }
 
 test "a step that can't follow the others is explained by its nearest misses" with scenarios {
@@ -435,10 +428,8 @@ test "a step that can't follow the others is explained by its nearest misses" wi
     ("13,2h", too_windy),
     ("13,1h59m", "{too_long}\n    {too_windy}"),
   )
-  with_tool(() => {
-    write_file("visit", visit_file.replace("15,2h10m", pause))
-    expect run_command("forecast visit") == blocked("{early}\n    {reason}\n  {late}")
-  })
+  visit = visit_file.replace("15,2h10m", pause)
+  expect run_tool("forecast visit", visit: visit) == blocked("{early}\n    {reason}\n  {late}")
 }
 
 test "a later step that can't follow is explained by the step just before it" with scenarios {
@@ -470,10 +461,7 @@ test "a later step that can't follow is explained by the step just before it" wi
         From then, lift would run into wind of up to 9 from 2027-01-07T10:00:00+01:00 to 2027-01-07T11:00:00+01:00.
         It would have to begin 20m earlier, at 2027-01-07T09:00:00+01:00.
     """
-  with_tool(() => {
-    write_file("visit", visit)
-    expect run_command("forecast visit") == blocked(expected)
-  })
+  expect run_tool("forecast visit", visit: visit) == blocked(expected)
 }
 
 test "a miss on just one side is reported by itself" with scenarios {
@@ -499,55 +487,45 @@ test "a miss on just one side is reported by itself" with scenarios {
       It fits on its own, but never after the steps before it.
       {miss}
     """
-  with_tool(() => {
-    write_file("forecast", forecast)
-    write_file("visit", "step,duration,wind_limit\nclimb,2h,12\nlift,1h,8\n")
-    expect run_command("forecast visit") == blocked(expected)
-  })
+  visit = "step,duration,wind_limit\nclimb,2h,12\nlift,1h,8\n"
+  expect run_tool("forecast visit", forecast, visit) == blocked(expected)
 }
 
 test "a step's name can't add a line to the report, or control the terminal" with scenarios {
-  with_tool(() => {
-    write_file("visit", "step,duration,wind_limit\n\"a\u{b}b\u{1b}c\",{each("1h", "9h")},20\n")
-    expect run_command("forecast visit").stdout.contains("a\u{fffd}b\u{fffd}c")
-  })
+  visit = "step,duration,wind_limit\n\"a\u{b}b\u{1b}c\",{each("1h", "9h")},20\n"
+  expect run_tool("forecast visit", visit: visit).stdout.contains("a\u{fffd}b\u{fffd}c")
 }
 
 test "the earliest and latest times work with huge limits and lengths" with scenarios {
   most = "9223372036854775.807"
   header = "step,duration,wind_limit,pause_limit,max_pause"
-  with_tool(() => {
-    write_file("forecast", "time,wind\n0000-01-01T00:00:00Z,0\n9999-12-31T23:59:59Z,0\n")
-    write_file("visit", "{header}\nup,1s,{most},{most},36000y\ndown,1s,{most},,\n")
-    expect run_command("forecast visit --max-gap 36000y").stdout.contains(
-      "from 0000-01-01T00:00:00Z to 9999-12-31T23:59:57Z.\n"
-        + "Sample timetable, with a tightest margin of {most}:"
-    )
+  command = "forecast visit --max-gap 36000y"
+  forecast = "time,wind\n0000-01-01T00:00:00Z,0\n9999-12-31T23:59:59Z,0\n"
+  visit = "{header}\nup,1s,{most},{most},36000y\ndown,1s,{most},,\n"
+  expect run_tool(command, forecast, visit).stdout.contains(
+    "from 0000-01-01T00:00:00Z to 9999-12-31T23:59:57Z.\n"
+      + "Sample timetable, with a tightest margin of {most}:"
+  )
 
-    write_file("visit", "{header}\nup,36000y,1,,\n")
-    expect run_command("forecast visit --max-gap 36000y").stdout
-      .contains("ended by the end of the forecast at 9999-12-31T23:59:59Z.")
-  })
+  expect run_tool(command, forecast, "{header}\nup,36000y,1,,\n").stdout
+    .contains("ended by the end of the forecast at 9999-12-31T23:59:59Z.")
 }
 
 test "bad input is refused, with its file and line" with scenarios {
-  with_tool(() => {
-    expect run_command("forecast lost") == refusal("lost: no such file or folder")
-    write_file("visit", "{visit_file}\n")
-    expect run_command("visit forecast")
-      == refusal("visit: line 1: the header has no column called time")
-    expect run_command("forecast visit --max-gap 0s")
-      == refusal("--max-gap: must be at least a second (see --help)")
+  expect run_tool("forecast lost") == refusal("lost: no such file or folder")
+  expect run_tool("visit forecast", visit: "{visit_file}\n")
+    == refusal("visit: line 1: the header has no column called time")
+  expect run_tool("forecast visit --max-gap 0s")
+    == refusal("--max-gap: must be at least a second (see --help)")
 
-    write_file("visit", visit_file.replace("45m", "45"))
-    expect run_command("forecast visit") == refusal(
-      "visit: line 2: duration is \"45\", but must be "
-        + "a positive length of time in whole seconds, such as 45m or 1h30m"
-    )
+  visit = visit_file.replace("45m", "45")
+  expect run_tool("forecast visit", visit: visit) == refusal(
+    "visit: line 2: duration is \"45\", but must be "
+      + "a positive length of time in whole seconds, such as 45m or 1h30m"
+  )
 
-    write_file("forecast", forecast_file.replace("10.5", "10,5"))
-    expect run_command("forecast visit").stderr.starts_with("weather-window: forecast: line 3: ")
-  })
+  expect run_tool("forecast visit", forecast_file.replace("10.5", "10,5"), visit).stderr
+    .starts_with("weather-window: forecast: line 3: ")
 }
 
 test "ditto marks in a forecast's notes don't hide a storm" with scenarios {
@@ -559,11 +537,8 @@ test "ditto marks in a forecast's notes don't hide a storm" with scenarios {
     2027-01-07T07:00:00Z,5,model
 
     """
-  with_tool(() => {
-    write_file("forecast", forecast)
-    write_file("visit", "step,duration,wind_limit\nlift,1h,8\n")
-    expect run_command("forecast visit") == runs_on("forecast", 3)
-  })
+  visit = "step,duration,wind_limit\nlift,1h,8\n"
+  expect run_tool("forecast visit", forecast, visit) == runs_on("forecast", 3)
 }
 
 test "a forecast that a script wrote with exponents is read" with scenarios {
@@ -573,13 +548,10 @@ test "a forecast that a script wrote with exponents is read" with scenarios {
     2027-01-07T07:00:00Z,7.099999999999999645e+00
 
     """
-  with_tool(() => {
-    write_file("forecast", forecast)
-    write_file("visit", "step,duration,wind_limit\nlift,1h,8\n")
-    result = run_command("forecast visit")
-    expect result.stderr == ""
-    expect result.stdout.contains("with a tightest margin of 0.9:")
-  })
+  visit = "step,duration,wind_limit\nlift,1h,8\n"
+  result = run_tool("forecast visit", forecast, visit)
+  expect result.stderr == ""
+  expect result.stdout.contains("with a tightest margin of 0.9:")
 }
 
 fn cut_short(line: Int) -> CommandResult {
@@ -592,11 +564,9 @@ fn cut_short(line: Int) -> CommandResult {
 test "a download that stopped in its last row is refused as cut short" with scenarios {
   // The whole row was 2027-01-07T08:00:00Z,16.2.
   last_row = each("2027-01-07T08:00:00Z,1", "2027-01")
-  with_tool(() => {
-    write_file("forecast", "time,wind\n2027-01-07T06:00:00Z,6\n2027-01-07T07:00:00Z,7\n{last_row}")
-    write_file("visit", "step,duration,wind_limit,pause_limit,max_pause\nlift,2h,8,,\n")
-    expect run_command("forecast visit") == cut_short(4)
-  })
+  forecast = "time,wind\n2027-01-07T06:00:00Z,6\n2027-01-07T07:00:00Z,7\n{last_row}"
+  visit = "step,duration,wind_limit,pause_limit,max_pause\nlift,2h,8,,\n"
+  expect run_tool("forecast visit", forecast, visit) == cut_short(4)
 }
 
 test "a forecast that's cut at any byte inside a line is refused as cut short" with scenarios {
@@ -610,32 +580,26 @@ test "a forecast that's cut at any byte inside a line is refused as cut short" w
     "2027-01-07T09:00:00+01:00,,1.62e1",
   ]
   line_end = each("\n", "\r\n")
-  with_tool(() => {
-    var whole_lines = ""
-    for at, text in lines {
-      line = text + line_end
-      for size in 1..line.size {
-        write_file("forecast", concat([whole_lines.bytes, line.bytes[..size]]))
-        expect run_command("forecast visit") == cut_short(at + 1)
-      }
-
-      whole_lines += line
+  var whole_lines = ""
+  for at, text in lines {
+    line = text + line_end
+    for size in 1..line.size {
+      forecast = concat([whole_lines.bytes, line.bytes[..size]])
+      expect run_tool("forecast visit", forecast) == cut_short(at + 1)
     }
 
-    // Once it's whole, its only mistake is the note's line break.
-    write_file("forecast", whole_lines)
-    expect run_command("forecast visit") == runs_on("forecast", 4)
-    write_file("forecast", whole_lines.replace("Gusty,{line_end}", "Gusty, "))
-    expect run_command("forecast visit").stderr == ""
-  })
+    whole_lines += line
+  }
+
+  // Once it's whole, its only mistake is the note's line break.
+  expect run_tool("forecast visit", whole_lines) == runs_on("forecast", 4)
+  expect run_tool("forecast visit", whole_lines.replace("Gusty,{line_end}", "Gusty, ")).stderr == ""
 }
 
 test "a cut is reported before any mistake in the header or the rows" with scenarios {
   (from, to) = each(("wind", "speed"), ("10.5", "calm"), ("10.5", "10,5"), ("T08", "T05"))
-  with_tool(() => {
-    write_file("forecast", forecast_file.replace(from, to).trim_end())
-    expect run_command("forecast visit") == cut_short(7)
-  })
+  forecast = forecast_file.replace(from, to).trim_end()
+  expect run_tool("forecast visit", forecast) == cut_short(7)
 }
 
 test "a forecast may end with CR LF, and a visit needs no final line break" with scenarios {
@@ -657,7 +621,8 @@ test "a forecast may end with CR LF, and a visit needs no final line break" with
       lift  2027-01-07T06:00:00Z  2027-01-07T08:00:00Z     7      8       1
 
     """
-  expect_report(forecast.replace("\n", "\r\n"), visit, expected)
+  expect run_tool("forecast visit", forecast.replace("\n", "\r\n"), visit)
+    == CommandResult { stdout: expected }
 }
 
 test "an empty forecast is refused, as is one cut after a line break in quotes" with scenarios {
@@ -665,20 +630,15 @@ test "an empty forecast is refused, as is one cut after a line break in quotes" 
     ("", "line 1: the header has no column called time"),
     ("time,wind,note\n2027-01-07T06:00:00Z,6,\"Gusty,\n", "line 2: a quote isn't closed"),
   )
-  with_tool(() => {
-    write_file("forecast", forecast)
-    expect run_command("forecast visit") == refusal("forecast: {problem}")
-  })
+  expect run_tool("forecast visit", forecast) == refusal("forecast: {problem}")
 }
 
 test "a whole file in another encoding is refused for that, and not as cut short" with scenarios {
   latin_1: [u8] = ['3', 0xb0, 'C', '\n']
   utf_16: [u8] = [0xff, 0xfe, 't', 0, '\r', 0, '\n', 0]
   file = each("forecast", "visit")
-  with_tool(() => {
-    write_file(file, each(latin_1, utf_16))
-    expect run_command("forecast visit") == refusal("{file}: it isn't UTF-8 text")
-  })
+  expect run_tool("forecast visit", files: [(file, each(latin_1, utf_16))])
+    == refusal("{file}: it isn't UTF-8 text")
 }
 
 test "a damaged file gets a report or a refusal" (in_visit: Bool, position: u16, new_byte: u8?)
@@ -686,32 +646,18 @@ test "a damaged file gets a report or a refusal" (in_visit: Bool, position: u16,
   var bytes = copy (if in_visit { visit_file } else { forecast_file }).bytes
   at = Int(position) % bytes.size
   if new_byte is some(byte) { bytes[at] = byte } else { bytes.truncate(at) }
-  with_tool(() => {
-    write_file(if in_visit { "visit" } else { "forecast" }, bytes)
-    result = run_command("forecast visit")
-    expect result.exit_code <= 2
-    expect (result.exit_code == 2) == result.stdout.is_empty()
-  })
+  result = run_tool("forecast visit", files: [(if in_visit { "visit" } else { "forecast" }, bytes)])
+  expect result.exit_code <= 2
+  expect (result.exit_code == 2) == result.stdout.is_empty()
 }
 
 test "a reader that goes away ends the tool with 141" with scenarios {
-  with_tool(() => {
+  files: [(Str, [u8])] = [("forecast", forecast_file), ("visit", visit_file)]
+  scenarios.run(main, autostart: false, files: files, () => {
     process = start_command("forecast visit")
     process.close_output()
     expect process.wait_for_exit(1m) == 141
   })
-}
-
-fn run_with_roster(forecast: Str, visit: Str, shifts: Str, options: Str = "") -> CommandResult {
-  var result = CommandResult {}
-  with_tool(() => {
-    write_file("forecast", forecast)
-    write_file("visit", visit)
-    write_file("shifts", shifts)
-    result = run_command("forecast visit --shifts shifts {options}")
-  })
-
-  result
 }
 
 test "each shift has its own clock, timetables and slide warnings" with scenarios {
@@ -760,7 +706,8 @@ test "each shift has its own clock, timetables and slide warnings" with scenario
     Don't slide this timetable past a start of 2027-01-07T06:30:00Z. A later start may need different pauses.
 
     """
-  expect run_with_roster(forecast, visit, shifts) == CommandResult { stdout: expected }
+  expect run_tool("forecast visit --shifts shifts", forecast, visit, shifts)
+    == CommandResult { stdout: expected }
 }
 
 test "a blocked step's window and losses keep to the shift" with scenarios {
@@ -803,7 +750,7 @@ test "a blocked step's window and losses keep to the shift" with scenarios {
       It loses 45m of the shift to high wind.
 
     """
-  expect run_with_roster(forecast, visit, shifts)
+  expect run_tool("forecast visit --shifts shifts", forecast, visit, shifts)
     == CommandResult { exit_code: 1, stdout: expected }
 }
 
@@ -845,7 +792,7 @@ test "a shift that the forecast misses has no other reason, and another may be w
       lift   2027-01-07T23:00:00-03:00  2027-01-08T03:00:00-03:00     7      8       1
 
     """
-  expect run_with_roster(forecast, visit, shifts, "--max-gap 3h")
+  expect run_tool("forecast visit --shifts shifts --max-gap 3h", forecast, visit, shifts)
     == CommandResult { stdout: expected }
 }
 
@@ -863,22 +810,16 @@ test "a mistake in a roster is refused, with its file and line" with scenarios {
     ("shift,from,to\n,2027-01-07T06:00:00Z,2027-01-07T18:00:00Z", "line 2: the shift has no name"),
     ("shift,from,to\n", "line 1: no shifts follow the header"),
   )
-  expect run_with_roster(forecast_file, visit_file, shifts) == refusal("shifts: {problem}")
+  expect run_tool("forecast visit --shifts shifts", shifts: shifts) == refusal("shifts: {problem}")
 }
 
 test "mistakes in the forecast and the visit come before the roster's" with scenarios {
   roster = each("lost", "forecast")
-  with_tool(() => {
-    expect run_command("--shifts lost forecast visit") == refusal("lost: no such file or folder")
-    write_file("visit", "step\n")
-    expect run_command("--shifts {roster} forecast visit")
-      == refusal("visit: line 1: the header has no column called duration")
-    write_file("forecast", "time")
-    expect run_command("--shifts {roster} forecast visit") == cut_short(1)
-  })
+  expect run_tool("--shifts lost forecast visit") == refusal("lost: no such file or folder")
+  expect run_tool("--shifts {roster} forecast visit", visit: "step\n")
+    == refusal("visit: line 1: the header has no column called duration")
+  expect run_tool("--shifts {roster} forecast visit", "time", "step\n") == cut_short(1)
 }
-
-const day_shift: Str = "shift,from,to\nday,2027-01-07T05:00:00Z,2027-01-07T09:00:00Z\n"
 
 test "a forecast with fewer than two samples covers none of a shift" with scenarios {
   forecast = each("time,wind\n", "time,wind\n2027-01-07T06:00:00Z,1\n")
@@ -891,13 +832,13 @@ test "a forecast with fewer than two samples covers none of a shift" with scenar
     The forecast covers none of this shift.
 
     """
-  expect run_with_roster(forecast, visit_file, day_shift)
+  expect run_tool("forecast visit --shifts shifts", forecast)
     == CommandResult { exit_code: 1, stdout: expected }
 }
 
 test "a shift inside an overlong gap is lost to it" with scenarios {
   forecast = "time,wind\n2027-01-07T04:00:00Z,1\n2027-01-07T10:00:00Z,1\n"
-  expect run_with_roster(forecast, visit_file, day_shift, "--max-gap 5h").stdout.ends_with(
+  expect run_tool("forecast visit --shifts shifts --max-gap 5h", forecast).stdout.ends_with(
     "  No stretch of the shift is usable for it.\n"
       + "  It loses 4h of the shift to overlong gaps (see --max-gap).\n"
   )
@@ -905,7 +846,7 @@ test "a shift inside an overlong gap is lost to it" with scenarios {
 
 test "a shift's name can't add a line to the report, or control the terminal" with scenarios {
   shifts = day_shift.replace("day", "\"a\u{b}b\u{1b}c\"")
-  expect run_with_roster(forecast_file, visit_file, shifts).stdout
+  expect run_tool("forecast visit --shifts shifts", shifts: shifts).stdout
     .contains("== a\u{fffd}b\u{fffd}c, from ")
 }
 
@@ -982,7 +923,8 @@ test "a shift that's too short for the visit is quoted overtime, and the other i
       descend  2027-01-07T18:15:00Z  2027-01-07T18:45:00Z   6.6     12     5.4
 
     """
-  expect run_with_roster(forecast, visit, shifts) == CommandResult { stdout: expected }
+  expect run_tool("forecast visit --shifts shifts", forecast, visit, shifts)
+    == CommandResult { stdout: expected }
 }
 
 test "shifts that touch are never joined, and overtime ignores the next shift" with scenarios {
@@ -1027,7 +969,7 @@ test "shifts that touch are never joined, and overtime ignores the next shift" w
       That window is ended by the end of the shift at 2027-01-07T10:00:00Z.
 
     """
-  expect run_with_roster(forecast, visit, shifts)
+  expect run_tool("forecast visit --shifts shifts", forecast, visit, shifts)
     == CommandResult { exit_code: 1, stdout: expected }
 }
 
@@ -1070,7 +1012,7 @@ test "overtime may begin in a pause" with scenarios {
       lift     2027-01-07T10:00:00Z  2027-01-07T11:00:00Z     7      8       1
 
     """
-  expect run_with_roster(forecast, visit, shifts)
+  expect run_tool("forecast visit --shifts shifts", forecast, visit, shifts)
     == CommandResult { exit_code: 1, stdout: expected }
 }
 
@@ -1084,21 +1026,15 @@ fn without_reasons(output: Str) -> Text {
 
 test "a roster's report matches the slow model's" (seed: u64) with scenarios {
   var rng = random.new(~seed)
-  with_tool(() => {
-    for case in model.cases(seed) {
-      shifts = List.filled_by(1 + rng.below(3), _ => model_text.draw_shift(edit rng))
-      write_file("forecast", model_text.forecast_file(case))
-      write_file("visit", model_text.visit_file(case))
-      write_file("shifts", model_text.roster_file(shifts))
-      (result, suggesting) =
-        run_both_ways("forecast visit --shifts shifts --max-gap {case.forecast.max_gap}s")
-      expected = model_text.roster_report(case, shifts, suggests_later: false)
-      expect single_spaced(without_reasons(result.stdout)) == expected
-      expect result.exit_code == if expected.starts_with("Workable shifts: 0 ") { 1 } else { 0 }
-      expect single_spaced(without_reasons(suggesting.stdout))
-        == model_text.roster_report(case, shifts, suggests_later: true)
-    }
-  })
+  for case in model.cases(seed) {
+    shifts = List.filled_by(1 + rng.below(3), _ => model_text.draw_shift(edit rng))
+    (result, suggesting) = run_both_ways("forecast visit --shifts shifts", case, shifts)
+    expected = model_text.roster_report(case, shifts, suggests_later: false)
+    expect single_spaced(without_reasons(result.stdout)) == expected
+    expect result.exit_code == if expected.starts_with("Workable shifts: 0 ") { 1 } else { 0 }
+    expect single_spaced(without_reasons(suggesting.stdout))
+      == model_text.roster_report(case, shifts, suggests_later: true)
+  }
 }
 
 const example_forecast: Str = """
@@ -1128,17 +1064,6 @@ const example_visit: Str = """
   lift,1h30m,8,,
   descend,30m,12,,
   """
-
-fn run_suggesting(forecast: Str, visit: Str, options: Str = "") -> CommandResult {
-  var result = CommandResult {}
-  with_tool(() => {
-    write_file("forecast", forecast)
-    write_file("visit", visit)
-    result = run_command("forecast visit {options} --suggest-later")
-  })
-
-  result
-}
 
 test "a later start follows a timetable with a pause, and may lie in another range" with scenarios {
   expected = """
@@ -1171,7 +1096,8 @@ test "a later start follows a timetable with a pause, and may lie in another ran
       descend  2027-01-07T18:15:00Z  2027-01-07T18:45:00Z   6.6     12     5.4
 
     """
-  expect run_suggesting(example_forecast, example_visit) == CommandResult { stdout: expected }
+  expect run_tool("forecast visit --suggest-later", example_forecast, example_visit)
+    == CommandResult { stdout: expected }
 }
 
 test "a shift's later start is on the crew's clock, and overtime gets one too" with scenarios {
@@ -1215,8 +1141,12 @@ test "a shift's later start is on the crew's clock, and overtime gets one too" w
     To finish at the same time with no pauses, start 15m later, at 2027-01-07T09:15:00Z.
 
     """
-  expect run_with_roster(example_forecast, example_visit, shifts, "--suggest-later")
-    == CommandResult { stdout: expected }
+  expect run_tool(
+    "forecast visit --shifts shifts --suggest-later",
+    example_forecast,
+    example_visit,
+    shifts,
+  ) == CommandResult { stdout: expected }
 }
 
 test "a later start saves all of a timetable's pauses" with scenarios {
@@ -1251,7 +1181,8 @@ test "a later start saves all of a timetable's pauses" with scenarios {
     To finish at the same time with no pauses, start 2h45m later, at 2027-01-07T08:45:00Z.
 
     """
-  expect run_suggesting(forecast, visit) == CommandResult { stdout: expected }
+  expect run_tool("forecast visit --suggest-later", forecast, visit)
+    == CommandResult { stdout: expected }
 }
 
 test "a later start works with --max-gap, and is exact to the second" with scenarios {
@@ -1280,7 +1211,8 @@ test "a later start works with --max-gap, and is exact to the second" with scena
     To finish at the same time with no pauses, start 2h15m30s later, at 2027-01-07T08:15:30Z.
 
     """
-  expect run_suggesting(forecast, visit, "--max-gap 3h") == CommandResult { stdout: expected }
+  expect run_tool("forecast visit --max-gap 3h --suggest-later", forecast, visit)
+    == CommandResult { stdout: expected }
 }
 
 test "a blocked visit gets no later start" with scenarios {
@@ -1304,7 +1236,8 @@ test "a blocked visit gets no later start" with scenarios {
         It would have to begin 15m earlier, at 2027-01-07T16:30:00Z.
 
     """
-  expect run_suggesting(example_forecast, visit) == CommandResult { exit_code: 1, stdout: expected }
+  expect run_tool("forecast visit --suggest-later", example_forecast, visit)
+    == CommandResult { exit_code: 1, stdout: expected }
 }
 
 test "a later start follows the forecast's clock change" with scenarios {
@@ -1335,19 +1268,18 @@ test "a later start follows the forecast's clock change" with scenarios {
     To finish at the same time with no pauses, start 2h15m later, at 2027-03-28T03:15:00+02:00.
 
     """
-  expect run_suggesting(forecast, visit) == CommandResult { stdout: expected }
+  expect run_tool("forecast visit --suggest-later", forecast, visit)
+    == CommandResult { stdout: expected }
 }
 
 // The pause adds up to a start of 08:15, which would have the crew climb in wind of 13.5.
 test "a later start isn't suggested if it would be unsafe" with scenarios {
-  with_tool(() => {
-    plain = run_command("forecast visit")
-    expect plain.stdout.contains("(pause)")
-    warning = "Don't start 2h10m later with no pauses: "
-      + "climb would meet wind of up to 13.5, with a limit of 12.\n"
-    expect run_command("forecast visit --suggest-later")
-      == CommandResult { ..plain, stdout: plain.stdout + warning }
-  })
+  plain = run_tool("forecast visit")
+  expect plain.stdout.contains("(pause)")
+  warning = "Don't start 2h10m later with no pauses: "
+    + "climb would meet wind of up to 13.5, with a limit of 12.\n"
+  expect run_tool("forecast visit --suggest-later")
+    == CommandResult { ..plain, stdout: plain.stdout + warning }
 }
 
 // The pause adds up to a start of 08:00. The crew can climb then, but can't rig until 10:00.
@@ -1364,7 +1296,7 @@ test "a later start isn't suggested if it's in a range, but only works by pausin
 
     """
   visit = "step,duration,wind_limit,pause_limit\nclimb,1h,12,15\nrig,1h,10,15\nlift,1h,8,\n"
-  output = run_suggesting(forecast, visit).stdout
+  output = run_tool("forecast visit --suggest-later", forecast, visit).stdout
   expect output.contains("Start any time from 2027-01-07T06:00:00Z to 2027-01-07T09:00:00Z.")
   expect output.contains("(pause)  2027-01-07T08:00:00Z  2027-01-07T10:00:00Z")
   expect not output.contains("To finish")
@@ -1398,7 +1330,8 @@ test "an unsafe later start is warned against" with scenarios {
     Don't start 2h15m later with no pauses: climb would meet wind of up to 13.5, with a limit of 12.
 
     """
-  expect run_suggesting(forecast, visit) == CommandResult { stdout: expected }
+  expect run_tool("forecast visit --suggest-later", forecast, visit)
+    == CommandResult { stdout: expected }
 }
 
 test "the warning names the first unsafe step, with the highest wind in all of it" with scenarios {
@@ -1439,14 +1372,13 @@ test "the warning names the first unsafe step, with the highest wind in all of i
     Don't start 6h later with no pauses: rig would meet wind of up to 14, with a limit of 10.
 
     """
-  expect run_suggesting(forecast, visit) == CommandResult { stdout: expected }
+  expect run_tool("forecast visit --suggest-later", forecast, visit)
+    == CommandResult { stdout: expected }
 }
 
 test "--suggest-later takes no value" with scenarios {
-  with_tool(() => {
-    expect run_command("--suggest-later forecast visit").exit_code == 0
-    expect run_command("forecast visit --suggest-later={each("15m", "true")}").exit_code == 2
-  })
+  expect run_tool("--suggest-later forecast visit").exit_code == 0
+  expect run_tool("forecast visit --suggest-later={each("15m", "true")}").exit_code == 2
 }
 
 test "an overtime quote shows the pause that it needs" with scenarios {
@@ -1474,7 +1406,7 @@ test "an overtime quote shows the pause that it needs" with scenarios {
       descend  2027-01-07T11:30:00Z  2027-01-07T12:00:00Z   7.7     12     4.3
 
     """
-  expect run_with_roster(example_forecast, example_visit, shifts)
+  expect run_tool("forecast visit --shifts shifts", example_forecast, example_visit, shifts)
     == CommandResult { exit_code: 1, stdout: expected }
 }
 
@@ -1541,7 +1473,7 @@ test "an overtime timetable's later start is judged with no roster" with scenari
     To finish at the same time with no pauses, start 2h15m later, at 2027-01-07T15:15:00Z.
 
     """
-  expect run_with_roster(forecast, visit, shifts, "--suggest-later")
+  expect run_tool("forecast visit --shifts shifts --suggest-later", forecast, visit, shifts)
     == CommandResult { exit_code: 1, stdout: expected }
 }
 
@@ -1591,13 +1523,14 @@ test "a shift whose ends have different offsets is warned of, workable or not" w
     The forecast covers none of this shift.
 
     """
-  expect run_with_roster(forecast, visit, shifts) == CommandResult { stdout: expected }
+  expect run_tool("forecast visit --shifts shifts", forecast, visit, shifts)
+    == CommandResult { stdout: expected }
 }
 
 test "the ways to write UTC are all the same clock" with scenarios {
   utc: [Str] = ["Z", "+00:00", "-00:00"]
   shifts = "shift,from,to\nday,2027-01-07T05:00:00{each(utc)},2027-01-07T09:00:00{each(utc)}\n"
-  output = run_with_roster(forecast_file, visit_file, shifts).stdout
+  output = run_tool("forecast visit --shifts shifts", shifts: shifts).stdout
   expect output.contains("to 2027-01-07T09:00:00Z ==\n1 range of workable start times.\n")
 }
 
@@ -1610,11 +1543,9 @@ test "ditto marks don't hide a row that's mistyped, or that follows a lone CR" w
     "2027-01-07T06:00:00Z,1,\"\n2027-01-07T06:30:00,30,\"\n",
     "2027-01-07T06:00:00Z,1,\"\r2027-01-07T06:30:00Z,30,\"\n",
   )
-  with_tool(() => {
-    write_file("forecast", "time,wind,note\n{rows}2027-01-07T07:00:00Z,1,\n")
-    write_file("visit", "step,duration,wind_limit,pause_limit,max_pause\nlift,30m,8,,\n")
-    expect run_command("forecast visit") == runs_on("forecast", 2)
-  })
+  forecast = "time,wind,note\n{rows}2027-01-07T07:00:00Z,1,\n"
+  visit = "step,duration,wind_limit,pause_limit,max_pause\nlift,30m,8,,\n"
+  expect run_tool("forecast visit", forecast, visit) == runs_on("forecast", 2)
 }
 
 test "stray quotes don't hide a step" with scenarios {
@@ -1627,11 +1558,7 @@ test "stray quotes don't hide a step" with scenarios {
     """
   visit = "step,duration,wind_limit,pause_limit,max_pause\n"
     + "climb,30m,12,,\n\",30m,8,,\rlower\",30m,12,,\n"
-  with_tool(() => {
-    write_file("forecast", forecast)
-    write_file("visit", visit)
-    expect run_command("forecast visit") == runs_on("visit", 3)
-  })
+  expect run_tool("forecast visit", forecast, visit) == runs_on("visit", 3)
 }
 
 test "a line break in quotes is refused in every cell of every file" with scenarios {
@@ -1641,14 +1568,12 @@ test "a line break in quotes is refused in every cell of every file" with scenar
     ("shifts", day_shift),
   )
   line_break = each("\n", "\r", "\r\n")
-  with_tool(() => {
-    write_file("shifts", day_shift)
-    grid = Grid.of(contents)
-    for (row, column, text) in grid.cells() {
-      write_file(file, grid.with_cell(row, column, "\"{text}{line_break}\"").text())
-      expect run_command("forecast visit --shifts shifts") == runs_on(file, row + 1)
-    }
-  })
+  grid = Grid.of(contents)
+  for (row, column, text) in grid.cells() {
+    broken = grid.with_cell(row, column, "\"{text}{line_break}\"").text()
+    expect run_tool("forecast visit --shifts shifts", files: [(file, broken)])
+      == runs_on(file, row + 1)
+  }
 }
 
 test "a row with a line break in quotes is still refused for its form first" with scenarios {
@@ -1657,11 +1582,9 @@ test "a row with a line break in quotes is still refused for its form first" wit
     ("\"a\nb\",\"c", csv.ErrorKind.unclosed_quote),
     ("\"a\rb\"c", csv.ErrorKind.text_after_quote),
   )
-  with_tool(() => {
-    write_file("forecast", "time,wind,note\n2027-01-07T06:00:00Z,1,{rest}\n")
-    result = run_command("forecast visit")
-    expect result.exit_code == 2 and result.stderr.ends_with(": {problem.message()}\n")
-  })
+  forecast = "time,wind,note\n2027-01-07T06:00:00Z,1,{rest}\n"
+  result = run_tool("forecast visit", forecast)
+  expect result.exit_code == 2 and result.stderr.ends_with(": {problem.message()}\n")
 }
 
 test "--shifts or --max-gap given twice is refused, even with the same value" with scenarios {
@@ -1672,18 +1595,16 @@ test "--shifts or --max-gap given twice is refused, even with the same value" wi
     ("--max-gap=1h --shifts a.csv --max-gap 1h", "--max-gap"),
   )
   forecast = "time,wind\n2027-01-07T06:00:00Z,5\n2027-01-07T07:00:00Z,5\n2027-01-07T08:00:00Z,20\n"
-  with_tool(() => {
-    write_file("forecast", forecast)
-    write_file("visit", "step,duration,wind_limit,pause_limit,max_pause\nlift,1h,8,,\n")
-    write_file("a.csv", "shift,from,to\nearly,2027-01-07T06:00:00Z,2027-01-07T07:00:00Z\n")
-    write_file("b.csv", "shift,from,to\nlate,2027-01-07T07:00:00Z,2027-01-07T08:00:00Z\n")
-    expect run_command("forecast visit {options}") == refusal("{name} was given twice (see --help)")
-  })
+  visit = "step,duration,wind_limit,pause_limit,max_pause\nlift,1h,8,,\n"
+  files: [(Str, [u8])] = [
+    ("a.csv", "shift,from,to\nearly,2027-01-07T06:00:00Z,2027-01-07T07:00:00Z\n"),
+    ("b.csv", "shift,from,to\nlate,2027-01-07T07:00:00Z,2027-01-07T08:00:00Z\n"),
+  ]
+  expect run_tool("forecast visit {options}", forecast, visit, files: files)
+    == refusal("{name} was given twice (see --help)")
 }
 
 test "--suggest-later given twice is the same as once" with scenarios {
-  with_tool(() => {
-    expect run_command("forecast visit --suggest-later --suggest-later")
-      == run_command("forecast visit --suggest-later")
-  })
+  expect run_tool("forecast visit --suggest-later --suggest-later")
+    == run_tool("forecast visit --suggest-later")
 }
