@@ -24,6 +24,12 @@ const visit_file: Str = """
 
 const day_shift: Str = "shift,from,to\nday,2027-01-07T05:00:00Z,2027-01-07T09:00:00Z\n"
 
+// The files that README.md's examples use.
+const example_forecast: Str = embed "../example/forecast.csv"
+const example_visit: Str = embed "../example/visit.csv"
+const example_long_visit: Str = embed "../example/long-visit.csv"
+const example_shifts: Str = embed "../example/shifts.csv"
+
 // Runs the command once, on a new machine that has files called forecast, visit and shifts. Each of
 // `files` is a name and its contents, which may replace one of those.
 fn run_tool(
@@ -105,32 +111,6 @@ test "several ranges are printed in order, each with its own timetable" with sce
 }
 
 test "only a timetable that can't slide through its range gets a warning" with scenarios {
-  forecast = """
-    time,wind
-    2027-01-07T05:00:00Z,13.1
-    2027-01-07T06:00:00Z,11.4
-    2027-01-07T07:00:00Z,10.2
-    2027-01-07T08:00:00Z,13.5
-    2027-01-07T09:00:00Z,9.6
-    2027-01-07T10:00:00Z,7.5
-    2027-01-07T11:00:00Z,6.8
-    2027-01-07T12:00:00Z,7.7
-    2027-01-07T13:00:00Z,10.9
-    2027-01-07T14:00:00Z,16.2
-    2027-01-07T15:00:00Z,
-    2027-01-07T16:00:00Z,7.1
-    2027-01-07T17:00:00Z,6.4
-    2027-01-07T18:00:00Z,5.9
-    2027-01-07T19:00:00Z,6.6
-    2027-01-07T20:00:00Z,7.2
-
-    """
-  visit = """
-    step,duration,wind_limit,pause_limit,max_pause
-    climb,45m,12,15,3h
-    lift,1h30m,8,,
-    descend,30m,12,,
-    """
   expected = """
     3 ranges of workable start times.
 
@@ -159,7 +139,8 @@ test "only a timetable that can't slide through its range gets a warning" with s
       descend  2027-01-07T18:15:00Z  2027-01-07T18:45:00Z   6.6     12     5.4
 
     """
-  expect run_tool("forecast visit", forecast, visit) == CommandResult { stdout: expected }
+  expect run_tool("forecast visit", example_forecast, example_visit)
+    == CommandResult { stdout: expected }
 }
 
 test "a timetable with no pause may need a warning, which names its first stop" with scenarios {
@@ -852,37 +833,6 @@ test "a shift's name can't add a line to the report, or control the terminal" wi
 
 test "a shift that's too short for the visit is quoted overtime, and the other is planned"
     with scenarios {
-  forecast = """
-    time,wind
-    2027-01-07T05:00:00Z,13.1
-    2027-01-07T06:00:00Z,11.4
-    2027-01-07T07:00:00Z,10.2
-    2027-01-07T08:00:00Z,13.5
-    2027-01-07T09:00:00Z,9.6
-    2027-01-07T10:00:00Z,7.5
-    2027-01-07T11:00:00Z,6.8
-    2027-01-07T12:00:00Z,7.7
-    2027-01-07T13:00:00Z,10.9
-    2027-01-07T14:00:00Z,16.2
-    2027-01-07T15:00:00Z,
-    2027-01-07T16:00:00Z,7.1
-    2027-01-07T17:00:00Z,6.4
-    2027-01-07T18:00:00Z,5.9
-    2027-01-07T19:00:00Z,6.6
-    2027-01-07T20:00:00Z,7.2
-
-    """
-  visit = """
-    step,duration,wind_limit,pause_limit,max_pause
-    climb,45m,12,15,3h
-    lift,1h30m,8,,
-    descend,30m,12,,
-    """
-  shifts = """
-    shift,from,to
-    early,2027-01-07T06:00:00Z,2027-01-07T12:15:00Z
-    late,2027-01-07T14:00:00Z,2027-01-07T18:30:00Z
-    """
   expected = """
     Workable shifts: 1 of 2.
 
@@ -923,7 +873,7 @@ test "a shift that's too short for the visit is quoted overtime, and the other i
       descend  2027-01-07T18:15:00Z  2027-01-07T18:45:00Z   6.6     12     5.4
 
     """
-  expect run_tool("forecast visit --shifts shifts", forecast, visit, shifts)
+  expect run_tool("forecast visit --shifts shifts", example_forecast, example_visit, example_shifts)
     == CommandResult { stdout: expected }
 }
 
@@ -1036,34 +986,6 @@ test "a roster's report matches the slow model's" (seed: u64) with scenarios {
       == model_text.roster_report(case, shifts, suggests_later: true)
   }
 }
-
-const example_forecast: Str = """
-  time,wind
-  2027-01-07T05:00:00Z,13.1
-  2027-01-07T06:00:00Z,11.4
-  2027-01-07T07:00:00Z,10.2
-  2027-01-07T08:00:00Z,13.5
-  2027-01-07T09:00:00Z,9.6
-  2027-01-07T10:00:00Z,7.5
-  2027-01-07T11:00:00Z,6.8
-  2027-01-07T12:00:00Z,7.7
-  2027-01-07T13:00:00Z,10.9
-  2027-01-07T14:00:00Z,16.2
-  2027-01-07T15:00:00Z,
-  2027-01-07T16:00:00Z,7.1
-  2027-01-07T17:00:00Z,6.4
-  2027-01-07T18:00:00Z,5.9
-  2027-01-07T19:00:00Z,6.6
-  2027-01-07T20:00:00Z,7.2
-
-  """
-
-const example_visit: Str = """
-  step,duration,wind_limit,pause_limit,max_pause
-  climb,45m,12,15,3h
-  lift,1h30m,8,,
-  descend,30m,12,,
-  """
 
 test "a later start follows a timetable with a pause, and may lie in another range" with scenarios {
   expected = """
@@ -1216,12 +1138,6 @@ test "a later start works with --max-gap, and is exact to the second" with scena
 }
 
 test "a blocked visit gets no later start" with scenarios {
-  visit = """
-    step,duration,wind_limit,pause_limit,max_pause
-    climb,45m,12,15,3h
-    lift,3h30m,8,,
-    descend,30m,12,,
-    """
   expected = """
     No workable start times.
 
@@ -1236,7 +1152,7 @@ test "a blocked visit gets no later start" with scenarios {
         It would have to begin 15m earlier, at 2027-01-07T16:30:00Z.
 
     """
-  expect run_tool("forecast visit --suggest-later", example_forecast, visit)
+  expect run_tool("forecast visit --suggest-later", example_forecast, example_long_visit)
     == CommandResult { exit_code: 1, stdout: expected }
 }
 
