@@ -5,7 +5,7 @@ import ./grid { Grid }
 import ./model
 import ./model_text
 
-const forecast_file: Str = """
+pub const forecast_file: Str = """
   time,wind
   2027-01-07T06:00:00+01:00,11
   2027-01-07T07:00:00+01:00,10.5
@@ -16,7 +16,7 @@ const forecast_file: Str = """
 
   """
 
-const visit_file: Str = """
+pub const visit_file: Str = """
   step,duration,wind_limit,pause_limit,max_pause
   climb,45m,12,15,2h10m
   lift,1h,8,,
@@ -25,14 +25,14 @@ const visit_file: Str = """
 const day_shift: Str = "shift,from,to\nday,2027-01-07T05:00:00Z,2027-01-07T09:00:00Z\n"
 
 // The files that README.md's examples use.
-const example_forecast: Str = embed "../example/forecast.csv"
-const example_visit: Str = embed "../example/visit.csv"
+pub const example_forecast: Str = embed "../example/forecast.csv"
+pub const example_visit: Str = embed "../example/visit.csv"
 const example_long_visit: Str = embed "../example/long-visit.csv"
 const example_shifts: Str = embed "../example/shifts.csv"
 
 // Runs the command once, on a new machine that has files called forecast, visit and shifts. Each of
 // `files` is a name and its contents, which may replace one of those.
-fn run_tool(
+pub fn run_tool(
   arguments: Str,
   forecast: [u8] = forecast_file,
   visit: [u8] = visit_file,
@@ -47,227 +47,6 @@ fn run_tool(
 
 fn refusal(message: Str) -> CommandResult {
   CommandResult { exit_code: 2, stderr: "weather-window: {message}\n" }
-}
-
-test "a range that's between samples, and only works by pausing" with scenarios {
-  expected = """
-    1 range of workable start times.
-
-    Start any time from 2027-01-07T06:05:00+01:00 to 2027-01-07T06:15:00+01:00.
-    Sample timetable, with a tightest margin of 0.25:
-      step     from                       to                         wind  limit  margin
-      climb    2027-01-07T06:05:00+01:00  2027-01-07T06:50:00+01:00    11     12       1
-      (pause)  2027-01-07T06:50:00+01:00  2027-01-07T09:00:00+01:00  13.5     15     1.5
-      lift     2027-01-07T09:00:00+01:00  2027-01-07T10:00:00+01:00  7.75      8    0.25
-    Don't slide this timetable past a start of 2027-01-07T06:05:00+01:00. A later start may need different pauses.
-
-    """
-  expect run_tool("forecast visit") == CommandResult { stdout: expected }
-}
-
-test "several ranges are printed in order, each with its own timetable" with scenarios {
-  // The clocks go forward during the second range's lift.
-  forecast = """
-    time,wind
-    2027-03-27T20:00:00+01:00,7
-    2027-03-27T21:00:00+01:00,6
-    2027-03-27T22:00:00+01:00,5
-    2027-03-27T23:00:00+01:00,16
-    2027-03-28T00:00:00+01:00,11.9
-    2027-03-28T01:00:00+01:00,9
-    2027-03-28T01:30:00+01:00,7
-    2027-03-28T03:30:00+02:00,7.5
-    2027-03-28T04:00:00+02:00,
-    2027-03-28T05:00:00+02:00,3
-    2027-03-28T06:00:00+02:00,4
-    2027-03-28T06:45:00+02:00,8
-
-    """
-  expected = """
-    3 ranges of workable start times.
-
-    Start any time from 2027-03-27T20:00:00+01:00 to 2027-03-27T20:15:00+01:00.
-    Sample timetable, with a tightest margin of 1:
-      step   from                       to                         wind  limit  margin
-      climb  2027-03-27T20:00:00+01:00  2027-03-27T20:45:00+01:00     7     12       5
-      lift   2027-03-27T20:45:00+01:00  2027-03-27T21:45:00+01:00     7      8       1
-
-    Start any time from 2027-03-28T00:00:00+01:00 to 2027-03-28T00:45:00+01:00.
-    Sample timetable, with a tightest margin of 0.1:
-      step     from                       to                         wind  limit  margin
-      climb    2027-03-28T00:00:00+01:00  2027-03-28T00:45:00+01:00  11.9     12     0.1
-      (pause)  2027-03-28T00:45:00+01:00  2027-03-28T01:30:00+01:00  11.9     15     3.1
-      lift     2027-03-28T01:30:00+01:00  2027-03-28T03:30:00+02:00   7.5      8     0.5
-    Don't slide this timetable past a start of 2027-03-28T00:00:00+01:00. A later start may need different pauses.
-
-    Start at exactly 2027-03-28T05:00:00+02:00.
-    Sample timetable, with a tightest margin of 0:
-      step   from                       to                         wind  limit  margin
-      climb  2027-03-28T05:00:00+02:00  2027-03-28T05:45:00+02:00     4     12       8
-      lift   2027-03-28T05:45:00+02:00  2027-03-28T06:45:00+02:00     8      8       0
-
-    """
-  expect run_tool("forecast visit", forecast) == CommandResult { stdout: expected }
-}
-
-test "only a timetable that can't slide through its range gets a warning" with scenarios {
-  expected = """
-    3 ranges of workable start times.
-
-    Start at exactly 2027-01-07T06:15:00Z.
-    Sample timetable, with a tightest margin of 0.3:
-      step     from                  to                    wind  limit  margin
-      climb    2027-01-07T06:15:00Z  2027-01-07T07:00:00Z  11.4     12     0.6
-      (pause)  2027-01-07T07:00:00Z  2027-01-07T10:00:00Z  13.5     15     1.5
-      lift     2027-01-07T10:00:00Z  2027-01-07T11:30:00Z   7.7      8     0.3
-      descend  2027-01-07T11:30:00Z  2027-01-07T12:00:00Z   7.7     12     4.3
-
-    Start any time from 2027-01-07T09:00:00Z to 2027-01-07T09:45:00Z.
-    Sample timetable, with a tightest margin of 0.3:
-      step     from                  to                    wind  limit  margin
-      climb    2027-01-07T09:00:00Z  2027-01-07T09:45:00Z   9.6     12     2.4
-      (pause)  2027-01-07T09:45:00Z  2027-01-07T10:00:00Z   9.6     15     5.4
-      lift     2027-01-07T10:00:00Z  2027-01-07T11:30:00Z   7.7      8     0.3
-      descend  2027-01-07T11:30:00Z  2027-01-07T12:00:00Z   7.7     12     4.3
-    Don't slide this timetable past a start of 2027-01-07T09:30:00Z. A later start may need different pauses.
-
-    Start any time from 2027-01-07T16:00:00Z to 2027-01-07T17:15:00Z.
-    Sample timetable, with a tightest margin of 0.9:
-      step     from                  to                    wind  limit  margin
-      climb    2027-01-07T16:00:00Z  2027-01-07T16:45:00Z   7.1     12     4.9
-      lift     2027-01-07T16:45:00Z  2027-01-07T18:15:00Z   7.1      8     0.9
-      descend  2027-01-07T18:15:00Z  2027-01-07T18:45:00Z   6.6     12     5.4
-
-    """
-  expect run_tool("forecast visit", example_forecast, example_visit)
-    == CommandResult { stdout: expected }
-}
-
-test "a timetable with no pause may need a warning, which names its first stop" with scenarios {
-  forecast = """
-    time,wind
-    2027-01-07T06:00:00+01:00,10
-    2027-01-07T07:00:00+01:00,7
-    2027-01-07T08:00:00+01:00,7
-    2027-01-07T08:20:00+01:00,7
-    2027-01-07T08:40:00+01:00,10
-    2027-01-07T09:00:00+01:00,7
-    2027-01-07T10:00:00+01:00,7
-
-    """
-  visit = """
-    step,duration,wind_limit,pause_limit,max_pause
-    climb,1h,12,15,
-    lift,1h,8,,
-    """
-  expected = """
-    1 range of workable start times.
-
-    Start any time from 2027-01-07T06:00:00+01:00 to 2027-01-07T08:00:00+01:00.
-    Sample timetable, with a tightest margin of 1:
-      step   from                       to                         wind  limit  margin
-      climb  2027-01-07T06:00:00+01:00  2027-01-07T07:00:00+01:00    10     12       2
-      lift   2027-01-07T07:00:00+01:00  2027-01-07T08:00:00+01:00     7      8       1
-    Don't slide this timetable past a start of 2027-01-07T06:20:00+01:00. A later start may need different pauses.
-
-    """
-  expect run_tool("forecast visit", forecast, visit) == CommandResult { stdout: expected }
-}
-
-test "if a timetable can't slide at all, its warning names the first start" with scenarios {
-  forecast = """
-    time,wind
-    2027-01-07T06:00:00Z,10
-    2027-01-07T07:00:00Z,10
-    2027-01-07T08:00:00Z,7
-    2027-01-07T09:00:00Z,7
-    2027-01-07T10:00:00Z,10
-
-    """
-  visit = """
-    step,duration,wind_limit,pause_limit,max_pause
-    climb,1h,12,15,
-    lift,1h,8,,
-    """
-  expected = """
-    1 range of workable start times.
-
-    Start any time from 2027-01-07T06:00:00Z to 2027-01-07T07:00:00Z.
-    Sample timetable, with a tightest margin of 1:
-      step     from                  to                    wind  limit  margin
-      climb    2027-01-07T06:00:00Z  2027-01-07T07:00:00Z    10     12       2
-      (pause)  2027-01-07T07:00:00Z  2027-01-07T08:00:00Z    10     15       5
-      lift     2027-01-07T08:00:00Z  2027-01-07T09:00:00Z     7      8       1
-    Don't slide this timetable past a start of 2027-01-07T06:00:00Z. A later start may need different pauses.
-
-    """
-  expect run_tool("forecast visit", forecast, visit) == CommandResult { stdout: expected }
-}
-
-test "a timetable that slides through its range, pause and all, gets no warning" with scenarios {
-  forecast = """
-    time,wind
-    2027-01-07T06:00:00Z,7
-    2027-01-07T07:00:00Z,7
-    2027-01-07T07:30:00Z,7
-    2027-01-07T08:00:00Z,14
-    2027-01-07T09:00:00Z,7
-    2027-01-07T10:00:00Z,7
-    2027-01-07T10:30:00Z,7
-
-    """
-  visit = """
-    step,duration,wind_limit,pause_limit,max_pause
-    climb,1h,12,15,
-    lift,1h,8,,
-    """
-  expected = """
-    1 range of workable start times.
-
-    Start any time from 2027-01-07T06:00:00Z to 2027-01-07T06:30:00Z.
-    Sample timetable, with a tightest margin of 1:
-      step     from                  to                    wind  limit  margin
-      climb    2027-01-07T06:00:00Z  2027-01-07T07:00:00Z     7     12       5
-      (pause)  2027-01-07T07:00:00Z  2027-01-07T09:00:00Z    14     15       1
-      lift     2027-01-07T09:00:00Z  2027-01-07T10:00:00Z     7      8       1
-
-    """
-  expect run_tool("forecast visit", forecast, visit) == CommandResult { stdout: expected }
-}
-
-test "a pause may be what stops a slide" with scenarios {
-  forecast = """
-    time,wind
-    2027-01-07T06:00:00Z,9
-    2027-01-07T07:00:00Z,9
-    2027-01-07T08:00:00Z,9
-    2027-01-07T08:10:00Z,9
-    2027-01-07T08:30:00Z,11
-    2027-01-07T09:00:00Z,7
-    2027-01-07T10:00:00Z,7
-    2027-01-07T11:00:00Z,7
-
-    """
-  visit = """
-    step,duration,wind_limit,pause_limit,max_pause
-    climb,1h,12,10,
-    rig,1h,12,,
-    lift,1h,8,,
-    """
-  expected = """
-    1 range of workable start times.
-
-    Start any time from 2027-01-07T06:00:00Z to 2027-01-07T08:00:00Z.
-    Sample timetable, with a tightest margin of 1:
-      step     from                  to                    wind  limit  margin
-      climb    2027-01-07T06:00:00Z  2027-01-07T07:00:00Z     9     12       3
-      (pause)  2027-01-07T07:00:00Z  2027-01-07T08:00:00Z     9     10       1
-      rig      2027-01-07T08:00:00Z  2027-01-07T09:00:00Z    11     12       1
-      lift     2027-01-07T09:00:00Z  2027-01-07T10:00:00Z     7      8       1
-    Don't slide this timetable past a start of 2027-01-07T06:10:00Z. A later start may need different pauses.
-
-    """
-  expect run_tool("forecast visit", forecast, visit) == CommandResult { stdout: expected }
 }
 
 fn single_spaced(text: Str) -> Text {
@@ -307,20 +86,6 @@ test "the whole report matches the slow model's" (seed: u64) with scenarios {
       expect result.stdout.contains(", is blocked.") == (case.forecast.samples.size >= 2)
     }
   }
-}
-
-test "a range may be a single instant" with scenarios {
-  visit = visit_file.replace("2h10m", "2h")
-  expect run_tool("forecast visit", visit: visit).stdout
-    .contains("at exactly 2027-01-07T06:15:00+01:00.")
-}
-
-test "a gap may be as long as --max-gap, which is an hour unless it's given" with scenarios {
-  expect run_tool("forecast visit --max-gap 59m59s").exit_code == 1
-  forecast = forecast_file.replace("T10:00:00", "T10:00:01")
-  expect run_tool("forecast visit", forecast).exit_code == 1
-  expect run_tool("forecast visit --max-gap 1h0.9s", forecast).exit_code == 1
-  expect run_tool("forecast visit --max-gap 1h1s", forecast).exit_code == 0
 }
 
 fn blocked(explanation: Str) -> CommandResult {
@@ -470,26 +235,6 @@ test "a miss on just one side is reported by itself" with scenarios {
     """
   visit = "step,duration,wind_limit\nclimb,2h,12\nlift,1h,8\n"
   expect run_tool("forecast visit", forecast, visit) == blocked(expected)
-}
-
-test "a step's name can't add a line to the report, or control the terminal" with scenarios {
-  visit = "step,duration,wind_limit\n\"a\u{b}b\u{1b}c\",{each("1h", "9h")},20\n"
-  expect run_tool("forecast visit", visit: visit).stdout.contains("a\u{fffd}b\u{fffd}c")
-}
-
-test "the earliest and latest times work with huge limits and lengths" with scenarios {
-  most = "9223372036854775.807"
-  header = "step,duration,wind_limit,pause_limit,max_pause"
-  command = "forecast visit --max-gap 36000y"
-  forecast = "time,wind\n0000-01-01T00:00:00Z,0\n9999-12-31T23:59:59Z,0\n"
-  visit = "{header}\nup,1s,{most},{most},36000y\ndown,1s,{most},,\n"
-  expect run_tool(command, forecast, visit).stdout.contains(
-    "from 0000-01-01T00:00:00Z to 9999-12-31T23:59:57Z.\n"
-      + "Sample timetable, with a tightest margin of {most}:"
-  )
-
-  expect run_tool(command, forecast, "{header}\nup,36000y,1,,\n").stdout
-    .contains("ended by the end of the forecast at 9999-12-31T23:59:59Z.")
 }
 
 test "bad input is refused, with its file and line" with scenarios {
