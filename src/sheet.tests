@@ -1,5 +1,5 @@
 // What the three files have in common, tested by reading each of them. The messages for stray
-// quotes are tested with the command.
+// quotes are tested in command/quotes.tests.
 import random
 import ./forecast { Sample }
 import ./grid { Grid }
