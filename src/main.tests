@@ -1,8 +1,8 @@
-// These tests run the real main on a simulated machine.
-import random
+// The way to run the real main on a simulated machine, and the tests of its options and its exit.
+// The command's other tests are in command/, with a file for each subject.
 import server/scenarios { CommandResult, run_command, start_command }
-import ./model
-import ./model_text
+
+with scenarios
 
 pub const forecast_file: Str = """
   time,wind
@@ -48,81 +48,12 @@ pub fn refusal(message: Str) -> CommandResult {
   CommandResult { exit_code: 2, stderr: "weather-window: {message}\n" }
 }
 
-fn single_spaced(text: Str) -> Text {
-  text.lines().map(line => "{line.words().list().join(" ")}\n").join("")
-}
-
-// Runs a case without --suggest-later and then with it, and expects that to only add lines.
-fn run_both_ways(
-  command: Str,
-  case: model.Case,
-  shifts: [model_text.Shift] = [],
-) -> (CommandResult, CommandResult) {
-  forecast = model_text.forecast_file(case)
-  visit = model_text.visit_file(case)
-  roster = model_text.roster_file(shifts)
-  arguments = "{command} --max-gap {case.forecast.max_gap}s"
-  plain = run_tool(arguments, forecast, visit, roster)
-  suggesting = run_tool("{arguments} --suggest-later", forecast, visit, roster)
-  rest = suggesting.stdout.split('\n').filter(line => {
-    not line.starts_with("To finish at ") and not line.starts_with("Don't start ")
-  })
-
-  expect CommandResult { ..suggesting, stdout: rest.join("\n") } == plain
-  (plain, suggesting)
-}
-
-test "the whole report matches the slow model's" (seed: u64) with scenarios {
-  for case in model.cases(seed) {
-    (result, suggesting) = run_both_ways("forecast visit", case)
-    if model_text.report(case, suggests_later: false) is some(expected) {
-      expect result.exit_code == 0
-      expect single_spaced(result.stdout) == expected
-      expect single_spaced(suggesting.stdout) == model_text.report(case, suggests_later: true)
-    } else {
-      expect result.exit_code == 1
-      expect result.stdout.starts_with("No workable start times.\n")
-      expect result.stdout.contains(", is blocked.") == (case.forecast.samples.size >= 2)
-    }
-  }
-}
-
-test "a reader that goes away ends the tool with 141" with scenarios {
-  files: [(Str, [u8])] = [("forecast", forecast_file), ("visit", visit_file)]
-  scenarios.run(main, autostart: false, files: files, () => {
-    process = start_command("forecast visit")
-    process.close_output()
-    expect process.wait_for_exit(1m) == 141
-  })
-}
-
-fn without_reasons(output: Str) -> Text {
-  paragraphs = output.trim_end().split_text("\n\n").filter(text => {
-    not text.starts_with("Step ") and text != "The forecast covers none of this shift."
-  })
-
-  paragraphs.join("\n\n")
-}
-
-test "a roster's report matches the slow model's" (seed: u64) with scenarios {
-  var rng = random.new(~seed)
-  for case in model.cases(seed) {
-    shifts = List.filled_by(1 + rng.below(3), _ => model_text.draw_shift(edit rng))
-    (result, suggesting) = run_both_ways("forecast visit --shifts shifts", case, shifts)
-    expected = model_text.roster_report(case, shifts, suggests_later: false)
-    expect single_spaced(without_reasons(result.stdout)) == expected
-    expect result.exit_code == if expected.starts_with("Workable shifts: 0 ") { 1 } else { 0 }
-    expect single_spaced(without_reasons(suggesting.stdout))
-      == model_text.roster_report(case, shifts, suggests_later: true)
-  }
-}
-
-test "--suggest-later takes no value" with scenarios {
+test "--suggest-later takes no value" {
   expect run_tool("--suggest-later forecast visit").exit_code == 0
   expect run_tool("forecast visit --suggest-later={each("15m", "true")}").exit_code == 2
 }
 
-test "--shifts or --max-gap given twice is refused, even with the same value" with scenarios {
+test "--shifts or --max-gap given twice is refused, even with the same value" {
   (options, name) = each(
     ("--shifts a.csv --shifts b.csv", "--shifts"),
     ("--shifts a.csv --max-gap 2h --shifts=a.csv", "--shifts"),
@@ -139,7 +70,16 @@ test "--shifts or --max-gap given twice is refused, even with the same value" wi
     == refusal("{name} was given twice (see --help)")
 }
 
-test "--suggest-later given twice is the same as once" with scenarios {
+test "--suggest-later given twice is the same as once" {
   expect run_tool("forecast visit --suggest-later --suggest-later")
     == run_tool("forecast visit --suggest-later")
+}
+
+test "a reader that goes away ends the tool with 141" {
+  files: [(Str, [u8])] = [("forecast", forecast_file), ("visit", visit_file)]
+  scenarios.run(main, autostart: false, files: files, () => {
+    process = start_command("forecast visit")
+    process.close_output()
+    expect process.wait_for_exit(1m) == 141
+  })
 }
