@@ -46,6 +46,41 @@ test "a later step that fits nowhere is named alone, with even a second's loss" 
   expect run_tool("forecast visit", forecast, visit) == blocked(expected)
 }
 
+test "a step may lose time to all three causes, and one that fits goes unnamed" {
+  forecast = """
+    time,wind
+    2027-01-07T06:00:00Z,11
+    2027-01-07T07:00:00Z,7
+    2027-01-07T08:00:00Z,6
+    2027-01-07T10:00:00Z,6
+    2027-01-07T11:00:00Z,
+    2027-01-07T12:00:00Z,9
+    2027-01-07T13:00:00Z,9
+
+    """
+  visit = """
+    step,duration,wind_limit,pause_limit,max_pause
+    climb,30m,12,,
+    lift,90m,8,,
+    blade,20m,5,,
+    """
+  expected = """
+    Step 2, lift, is blocked. It needs 1h30m with wind of at most 8.
+      Its longest window is 1h, from 2027-01-07T07:00:00Z to 2027-01-07T08:00:00Z.
+      That window is ended by an overlong gap from 2027-01-07T08:00:00Z to 2027-01-07T10:00:00Z (see --max-gap).
+      It loses 2h of the forecast to high wind.
+      It loses 2h of the forecast to missing readings.
+      It loses 2h of the forecast to overlong gaps (see --max-gap).
+
+    Step 3, blade, is blocked. It needs 20m with wind of at most 5.
+      No stretch of the forecast is usable for it.
+      It loses 3h of the forecast to high wind.
+      It loses 2h of the forecast to missing readings.
+      It loses 2h of the forecast to overlong gaps (see --max-gap).
+    """
+  expect run_tool("forecast visit", forecast, visit) == blocked(expected)
+}
+
 test "a forecast that's too sparse or too short is blamed for it" {
   expect run_tool("forecast visit --max-gap 30m").stdout
     .contains("It loses 5h of the forecast to overlong gaps (see --max-gap).")
@@ -55,6 +90,13 @@ test "a forecast that's too sparse or too short is blamed for it" {
     .contains("ended by the end of the forecast at 2027-01-07T11:00:00+01:00.")
 
   forecast = each("time,wind\n", "time,wind\n2027-01-07T06:00:00Z,1\n")
+  expect run_tool("forecast visit", forecast, visit)
+    == blocked("The forecast has fewer than two samples, so it covers no time.")
+}
+
+test "a single sample covers no time, even if it's calm enough" {
+  forecast = "time,wind\n2027-01-07T06:00:00Z,7\n"
+  visit = "step,duration,wind_limit,pause_limit,max_pause\nlift,1h,8,,\n"
   expect run_tool("forecast visit", forecast, visit)
     == blocked("The forecast has fewer than two samples, so it covers no time.")
 }
@@ -124,6 +166,35 @@ test "a later step that can't follow is explained by the step just before it" {
         It would have to begin 20m earlier, at 2027-01-07T09:00:00+01:00.
     """
   expect run_tool("forecast visit", visit: visit) == blocked(expected)
+}
+
+test "a pause may be both too short and too windy, with no miss on the other side" {
+  forecast = """
+    time,wind
+    2027-01-07T06:00:00Z,9
+    2027-01-07T07:00:00Z,9
+    2027-01-07T08:00:00Z,9
+    2027-01-07T09:00:00Z,14
+    2027-01-07T10:00:00Z,7
+    2027-01-07T11:00:00Z,7
+
+    """
+  visit = """
+    step,duration,wind_limit,pause_limit,max_pause
+    climb,30m,12,,
+    rig,1h,10,13,1h
+    lift,1h,8,,
+    """
+  expected = """
+    Step 3, lift, is blocked. It needs 1h with wind of at most 8.
+      It fits on its own, but never after the steps before it.
+      Nearest miss with the crew too early: rig ends at 2027-01-07T08:00:00Z.
+        From then, lift would run into wind of up to 14 from 2027-01-07T08:00:00Z to 2027-01-07T09:00:00Z.
+        It would have to begin 2h later, at 2027-01-07T10:00:00Z.
+        The pause after rig may last only 1h.
+        The pause after rig, with a limit of 13, would run into wind of up to 14 from 2027-01-07T08:00:00Z to 2027-01-07T09:00:00Z.
+    """
+  expect run_tool("forecast visit", forecast, visit) == blocked(expected)
 }
 
 test "a miss on just one side is reported by itself" {

@@ -20,6 +20,32 @@ test "a forecast that a script wrote with exponents is read" {
   expect result.stdout.contains("with a tightest margin of 0.9:")
 }
 
+test "a spreadsheet's files are read, and long readings are rounded up" {
+  forecast = "\u{feff}Gust, TIME ,Wind\r\n"
+    + "30,2027-01-07T06:00:00Z,7.9991\r\n"
+    + "30,2027-01-07T07:00:00Z, 6.5e0\r\n"
+    + "30,2027-01-07T08:00:00Z,N/A\r\n"
+    + "30,2027-01-07T09:00:00Z,7.2501\r\n"
+    + "30,2027-01-07T10:00:00Z,5\r\n"
+    + "30,2027-01-07T11:00:00Z,8.0001\r\n"
+  visit = "wind_limit,step,duration\n8,\"lift, slowly\",0.75h"
+  expected = """
+    2 ranges of workable start times.
+
+    Start any time from 2027-01-07T06:00:00Z to 2027-01-07T06:15:00Z.
+    Sample timetable, with a tightest margin of 0:
+      step          from                  to                    wind  limit  margin
+      lift, slowly  2027-01-07T06:00:00Z  2027-01-07T06:45:00Z     8      8       0
+
+    Start any time from 2027-01-07T09:00:00Z to 2027-01-07T09:15:00Z.
+    Sample timetable, with a tightest margin of 0.749:
+      step          from                  to                     wind  limit  margin
+      lift, slowly  2027-01-07T09:00:00Z  2027-01-07T09:45:00Z  7.251      8   0.749
+
+    """
+  expect run_tool("forecast visit", forecast, visit) == CommandResult { stdout: expected }
+}
+
 test "a forecast may end with CR LF, and a visit needs no final line break" {
   forecast = """
     time,wind
@@ -126,6 +152,39 @@ test "bad input is refused, with its file and line" {
 
   expect run_tool("forecast visit", forecast_file.replace("10.5", "10,5"), visit).stderr
     .starts_with("weather-window: forecast: line 3: ")
+}
+
+test "a max_pause with no pause_limit is refused" {
+  forecast = """
+    time,wind
+    2027-01-07T06:00:00Z,5
+    2027-01-07T07:00:00Z,5
+    2027-01-07T08:00:00Z,5
+
+    """
+  visit = """
+    step,duration,wind_limit,pause_limit,max_pause
+    climb,30m,12,,2h
+    lift,1h,8,,
+    """
+  expect run_tool("forecast visit", forecast, visit)
+    == refusal("visit: line 2: a pause needs a wind limit, in pause_limit")
+}
+
+test "a time is refused if its offset makes it a repeat" {
+  forecast = """
+    time,wind
+    2027-01-07T06:00:00Z,5
+    2027-01-07T07:00:00Z,5
+    2027-01-07T08:00:00+01:00,5
+
+    """
+  visit = """
+    step,duration,wind_limit,pause_limit,max_pause
+    lift,1h,8,,
+    """
+  expect run_tool("forecast visit", forecast, visit)
+    == refusal("forecast: line 4: this time isn't later than the one before it")
 }
 
 test "a mistake in a roster is refused, with its file and line" {

@@ -98,6 +98,55 @@ test "a blocked step's window and losses keep to the shift" {
     == CommandResult { exit_code: 1, stdout: expected }
 }
 
+test "shifts that share a name are each blamed on a gap, their own end or the wind" {
+  forecast = """
+    time,wind
+    2027-01-07T06:00:00Z,5
+    2027-01-07T07:00:00Z,5
+    2027-01-07T08:00:00Z,12
+    2027-01-07T12:00:00Z,5
+
+    """
+  visit = """
+    step,duration,wind_limit,pause_limit,max_pause
+    lift,2h,8,,
+    """
+  shifts = """
+    shift,from,to
+    crew,2027-01-07T09:00:00Z,2027-01-07T11:00:00Z
+    crew,2027-01-07T06:00:00Z,2027-01-07T07:00:00Z
+    crew,2027-01-07T06:00:00Z,2027-01-07T07:30:00Z
+    """
+  expected = """
+    Workable shifts: 0 of 3.
+
+    == crew, from 2027-01-07T09:00:00Z to 2027-01-07T11:00:00Z ==
+    No workable start times.
+
+    Step 1, lift, is blocked. It needs 2h with wind of at most 8.
+      No stretch of the shift is usable for it.
+      It loses 2h of the shift to overlong gaps (see --max-gap).
+
+    == crew, from 2027-01-07T06:00:00Z to 2027-01-07T07:00:00Z ==
+    No workable start times.
+
+    Step 1, lift, is blocked. It needs 2h with wind of at most 8.
+      Its longest window is 1h, from 2027-01-07T06:00:00Z to 2027-01-07T07:00:00Z.
+      That window is ended by the end of the shift at 2027-01-07T07:00:00Z.
+
+    == crew, from 2027-01-07T06:00:00Z to 2027-01-07T07:30:00Z ==
+    No workable start times.
+
+    Step 1, lift, is blocked. It needs 2h with wind of at most 8.
+      Its longest window is 1h, from 2027-01-07T06:00:00Z to 2027-01-07T07:00:00Z.
+      That window is ended by wind of up to 12 from 2027-01-07T07:00:00Z to 2027-01-07T08:00:00Z.
+      It loses 30m of the shift to high wind.
+
+    """
+  expect run_tool("forecast visit --shifts shifts", forecast, visit, shifts)
+    == CommandResult { exit_code: 1, stdout: expected }
+}
+
 test "a shift that the forecast misses has no other reason, and another may be workable" {
   forecast = """
     time,wind
