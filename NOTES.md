@@ -37,10 +37,6 @@ None.
   timetable first turns unsafe, even if it's safe again further on, and the range's first start if
   it can't slide at all. A single start gets no warning.
 - The clock is never read, so starts in the past are listed if the forecast covers them.
-- Overtime is for a start at or after `from` and before `to`. It runs from `to` until the finish,
-  however long, and whatever other shifts there are.
-- A later start is suggested only if the visit is safe from it with no pauses. It isn't enough that
-  the start is in a range, since it may work only by pausing.
 
 ### What gets the blame
 - A stretch that's both an overlong gap and has a bad reading is blamed on the gap, and one with both
